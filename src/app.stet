@@ -1,0 +1,27 @@
+// The state of the interface, and what the player can do to it.
+import ./collision { Measure, measure_count }
+import ./selection { Limit, Selection, Side }
+
+pub data App {
+  selection: Selection = Selection.new(),
+  // The cursor is on one end of one row.
+  measure: Measure = :mass,
+  side: Side = :lower,
+}
+
+// The cursor wraps around at the top and the bottom.
+pub fn App.move_cursor(edit self, rows: i8) {
+  @measure = Measure.all[(Int(@measure) + Int(rows)).floor_mod(measure_count)]
+}
+
+pub fn App.switch_side(edit self) {
+  @side = if @side is :lower { :upper } else { :lower }
+}
+
+pub fn App.move_limit(edit self, steps: i8) {
+  @selection = @selection.replacing(@selection.limit(@measure).moved(@side, steps))
+}
+
+pub fn App.clear_row(edit self) {
+  @selection = @selection.replacing(Limit { measure: @measure })
+}

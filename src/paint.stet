@@ -1,0 +1,27 @@
+// The colors and the drawing helpers that the parts of the screen share.
+import extra/tui { Frame, Style }
+
+// The screen is laid out for this many columns, and needs at least this many rows.
+pub const width = 80
+pub const min_height = 24
+
+pub const plain = Style {}
+pub const strong = Style { bold: true }
+pub const faint = Style { dim: true }
+pub const cursor = Style { reverse: true, bold: true }
+
+// Writes text so that it ends just before the column `end`.
+pub fn right(edit frame: Frame, end: Int, row: Int, text: Str, style: Style) {
+  frame.put(end - text.char_count(), row, text, style)
+}
+
+pub fn rule(edit frame: Frame, row: Int) { frame.put(1, row, "─".repeat(width - 2), faint) }
+
+// Writes a line of keys, each with what it does.
+pub fn keys(edit frame: Frame, row: Int, hints: [(Str, Str)]) {
+  frame.put(1, row, "", plain)
+  for (key, meaning) in hints {
+    frame.append(key, strong)
+    frame.append(" {meaning}  ", faint)
+  }
+}

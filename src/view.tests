@@ -1,0 +1,55 @@
+// A Session runs the view with no terminal.
+
+const up = "\x1b[A"
+const down = "\x1b[B"
+const right = "\x1b[C"
+const left = "\x1b[D"
+const shift_right = "\x1b[1;2C"
+const shift_left = "\x1b[1;2D"
+
+type Player { app: App, session: ui.Session }
+
+fn Player.new() -> Player { Player { app: App {}, session: ui.Session.new((80, 24)) } }
+
+// Returns the text on the screen after these keys are typed.
+fn Player.press(edit self, keys: Str) -> Text {
+  @session.send_keys(keys)
+  edit app = @app
+  @session.render((edit provider) => with ui.View = edit provider { show(edit app) }).text()
+}
+
+fn screen_after(keys: Str) -> Text {
+  var player = Player.new()
+  player.press(keys)
+}
+
+// The first line that has this text, with each run of spaces made one.
+fn line_with(screen: Str, text: Str) -> Text {
+  line = screen.lines().first_where(each_line => each_line.contains(text))
+    else panic("no line has {text} in\n{screen}")
+  line.words().list().join(" ")
+}
+
+test "arrows and letters both move the limits" {
+  keys = each("{down}{right}{shift_right}\t{shift_left}{left}{left}", "jlL Hhh")
+  expect line_with(screen_after(keys), "▸").starts_with("▸ Energy 30 GeV 265 GeV")
+}
+
+test "the cursor wraps around" {
+  expect line_with(screen_after(up), "▸").starts_with("▸ Flight path")
+  expect line_with(screen_after("kj"), "▸").starts_with("▸ Mass")
+}
+
+test "x clears only the row that the cursor is on" {
+  screen = screen_after("LjL\tHx")
+  expect line_with(screen, "Mass").starts_with("Mass 110 GeV 220 GeV")
+  expect line_with(screen, "Energy").starts_with("▸ Energy 0 GeV 300 GeV")
+}
+
+test "a window that's too small says so, and takes no key but q" {
+  var player = Player.new()
+  player.session.resize(each((79, 24), (80, 23)))
+  expect player.press("L").contains("at least 80 by 24") and player.app == App {}
+  _ = player.press("q")
+  expect player.session.has_quit()
+}
