@@ -17,6 +17,11 @@ pub table Measure | title: Str       | unit: Str | origin: u8 | step: u8 {
 
 pub const measure_count = 6
 
+// Nothing in a collision says whether the particle made it.
+pub data Collision { readings: [Reading; measure_count] }
+
+pub fn Collision.reading(self, measure: Measure) -> Reading { @readings[Int(measure)] }
+
 // A reading in the measurement's own units, such as "124 GeV".
 pub fn Measure.label(self, reading: Reading) -> Text {
   "{Int(@origin) + Int(reading) * Int(@step)}{@unit}"

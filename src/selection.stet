@@ -52,3 +52,12 @@ pub fn Selection.replacing(self, limit: Limit) -> Selection {
   limits[Int(limit.measure)] = limit
   Selection { limits }
 }
+
+// Every row but this measurement's.
+pub fn Selection.others(self, measure: Measure) -> List<Limit> {
+  claim every limit: Limit {
+    result.has(limit) == (@limits.has(limit) and limit.measure != measure)
+  }
+
+  @limits.filter(limit => limit.measure != measure)
+}
