@@ -22,6 +22,17 @@ pub fn Limit.moved(self, side: Side, steps: i8) -> Limit {
   }
 }
 
+// Every limit that moving one end can make.
+pub fn Limit.placements(self, side: Side) -> List<Limit> {
+  match side {
+    :lower => List.filled_by(Int(@high) + 1, low => Limit { ..self, low: u8(low) })
+    :upper => List.filled_by(top_reading - Int(@low) + 1, gap => Limit {
+      ..self,
+      high: u8(Int(@low) + gap),
+    })
+  }
+}
+
 pub type Selection { pub readonly limits: [Limit; measure_count] }
   // Each measurement has exactly one row.
   claim every row in 0..measure_count { Int(@limits[row].measure) == row }

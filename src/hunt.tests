@@ -1,0 +1,24 @@
+import ./selection { Limit }
+
+fn hunt_for(seed: u32) -> Hunt {
+  var rng = random.new(seed)
+  Hunt.new(edit rng)
+}
+
+test "the particle is rare, and hidden until the limits are tuned" (seed: u32) {
+  hunt = hunt_for(seed)
+  expect 10 <= hunt.box_signal <= 100
+  expect hunt.reach(Selection.new()) < 20
+  expect 50 <= hunt.reach(hunt.par) <= 53
+}
+
+test "no one row is enough for a discovery" (seed: u32, limit: Limit) {
+  expect hunt_for(seed).reach(Selection.new().replacing(limit)) < sigma.discovery
+}
+
+test "the tightest table still has some background, so its significance is finite" (seed: u32) {
+  hunt = hunt_for(seed)
+  var tightest = Selection.new()
+  for measure in Measure.all { tightest = tightest.replacing(Limit { measure, low: 60 }) }
+  expect hunt.true_background(tightest) > 0.0 and hunt.reach(tightest) == 0
+}
