@@ -1,12 +1,23 @@
 // The state of the interface, and what the player can do to it.
+import random
 import ./collision { Measure, measure_count }
+import ./hunt { Hunt }
+import ./practice { Practice }
 import ./selection { Limit, Selection, Side }
 
 pub data App {
+  hunt: Hunt,
+  practice: Practice,
   selection: Selection = Selection.new(),
   // The cursor is on one end of one row.
   measure: Measure = :mass,
   side: Side = :lower,
+}
+
+pub fn App.new(seed: u32) -> App {
+  var rng = random.new(seed)
+  hunt = Hunt.new(edit rng)
+  App { hunt, practice: Practice.new(hunt.theory, rng.next()) }
 }
 
 // The cursor wraps around at the top and the bottom.

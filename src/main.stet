@@ -8,7 +8,11 @@ import ./app { App }
 import ./view
 
 // Hunts for a rare particle. Tune limits on practice data, then open the box once.
-data Options is cli.Cli {}
+data Options {
+  seed: u32?,  // play this hunt, and not a random one
+}
+
+Options is cli.Cli
 
 // How long the program has to finish after a signal such as SIGTERM.
 const time_to_stop = 5s
@@ -28,8 +32,8 @@ fn run_on_screen(edit app: App) -> ui.Ending {
 }
 
 fn main() -> u8 {
-  _ = cli.read<Options>("before-the-box") catch e { return cli.report(e) }
-  var app = App {}
+  options = cli.read<Options>("before-the-box") catch e { return cli.report(e) }
+  var app = App.new(options.seed else u32(Random.below(1 << 32)))
   ending = run_on_screen(edit app) catch e {
     return io.report(1, "before-the-box: can't use the terminal: {e}")
   }

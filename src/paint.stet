@@ -9,6 +9,10 @@ pub const plain = Style {}
 pub const strong = Style { bold: true }
 pub const faint = Style { dim: true }
 pub const cursor = Style { reverse: true, bold: true }
+pub const signal = Style { color: :magenta }
+pub const background = Style { color: :cyan }
+pub const good = Style { color: :green }
+pub const warning = Style { color: :yellow }
 
 // Writes text so that it ends just before the column `end`.
 pub fn right(edit frame: Frame, end: Int, row: Int, text: Str, style: Style) {

@@ -2,7 +2,10 @@
 import extra/term_ui as ui
 import extra/tui { Frame }
 import ./app { App }
+import ./forecast
 import ./paint
+import ./sheet
+import ./summary_view
 import ./table_view
 
 // How many steps a limit moves when Shift is held.
@@ -46,8 +49,21 @@ fn limit_keys(edit app: App) {
 
 fn draw(edit frame: Frame, app: App) {
   frame.put(1, 0, "BEFORE OPENING THE BOX", paint.strong)
-  table_view.draw(edit frame, 1, app.selection, app.measure, app.side)
-  paint.rule(edit frame, 1 + table_view.height)
+  frame.append("  Hunting the {app.hunt.theory.name}", paint.signal)
+  table_view.draw(
+    edit frame,
+    1,
+    sheet.of_practice(app.practice),
+    app.selection,
+    app.measure,
+    app.side,
+  )
+  summary_view.draw_forecast(
+    edit frame,
+    1 + table_view.height,
+    forecast.of(app.hunt, app.practice.signal, app.practice.background, app.selection),
+  )
+  paint.rule(edit frame, 1 + table_view.height + summary_view.height)
   paint.keys(edit frame, frame.rows - 1, [
     ("↑↓", "row"),
     ("←→", "move"),

@@ -9,7 +9,9 @@ const shift_left = "\x1b[1;2D"
 
 type Player { app: App, session: ui.Session }
 
-fn Player.new() -> Player { Player { app: App {}, session: ui.Session.new((80, 24)) } }
+fn Player.new() -> Player {
+  Player { app: App.new(1), session: ui.Session.new((80, 24)) }
+}
 
 // Returns the text on the screen after these keys are typed.
 fn Player.press(edit self, keys: Str) -> Text {
@@ -49,7 +51,31 @@ test "x clears only the row that the cursor is on" {
 test "a window that's too small says so, and takes no key but q" {
   var player = Player.new()
   player.session.resize(each((79, 24), (80, 23)))
-  expect player.press("L").contains("at least 80 by 24") and player.app == App {}
+  expect player.press("L").contains("at least 80 by 24")
+    and player.app.selection == App.new(1).selection
   _ = player.press("q")
   expect player.session.has_quit()
+}
+
+test "each row shows the practice signal and background that survive" {
+  var player = Player.new()
+  expect line_with(player.press(""), "Pass every row") == "Pass every row 50 1,000"
+
+  screen = player.press("LLLLLL")
+  signal = player.app.practice.signal.count(event => event.readings[0] >= 30)
+  background = player.app.practice.background.count(event => event.readings[0] >= 30)
+  expect line_with(screen, "Mass") == "▸ Mass 160 GeV 220 GeV {signal} {background} 50 1,000"
+  expect line_with(screen, "Tracks") == "Tracks 2 62 50 1,000 {signal} {background}"
+  expect line_with(screen, "Pass every row") == "Pass every row {signal} {background}"
+  expect line_with(screen, "Forecast").contains("over {4 * background}.0 ±")
+}
+
+test "the screen is the same whichever limit was set first" {
+  expect screen_after("LLLjLLjLkk") == screen_after("jjLkLLkLLL")
+}
+
+test "a forecast that rests on little says so" {
+  expect not screen_after("").contains("rests on")
+  expect screen_after("{"L".repeat(12)}j{"L".repeat(12)}")
+    .contains("rests on 0 practice collisions")
 }

@@ -1,0 +1,42 @@
+// What practice data predicts for the box. It takes the sample at its word, so a table that's been
+// fitted to the sample's accidents gets a forecast that's too good.
+import ./collision { Collision }
+import ./counts
+import ./hunt { Hunt, box_background }
+import ./selection { Selection }
+import ./sigma { Tenths }
+
+pub data Forecast {
+  signal: F64,
+  background: F64,
+  // One standard deviation of `background`, from the size of the sample alone.
+  uncertainty: F64,
+  // How many practice collisions `background` rests on.
+  support: Size,
+}
+
+// When no practice background survives, the forecast supposes that half a collision did. Otherwise
+// the significance would be infinite.
+const unseen_background = 0.5
+
+pub fn of(
+  hunt: Hunt,
+  signal: [Collision],
+  background: [Collision],
+  selection: Selection,
+) -> Forecast {
+  require signal.size > 0, background.size > 0
+
+  support = counts.survivors(background, selection.limits)
+  weight = F64(box_background) / F64(background.size)
+  Forecast {
+    signal: F64(counts.survivors(signal, selection.limits)) * F64(hunt.box_signal)
+      / F64(signal.size),
+    background: weight * if support == 0 { unseen_background } else { F64(support) },
+    uncertainty: weight * F64(max(support, 1)).sqrt(),
+    support,
+  }
+}
+
+// The significance of a typical box that has the particle.
+pub fn Forecast.promise(self) -> Tenths { sigma.of(@signal + @background, @background) }

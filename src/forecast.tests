@@ -1,0 +1,32 @@
+import random
+import ./selection { Limit }
+
+const light = Collision { readings: [5, 0, 0, 0, 0, 0] }
+const heavy = Collision { readings: [40, 0, 0, 0, 0, 0] }
+
+// The forecast when half the signal survives, with this many of 1,000 background collisions.
+fn with_survivors(background: Size) -> (Hunt, Forecast) {
+  var rng = random.new(1)
+  hunt = Hunt.new(edit rng)
+  sample = List.filled_by(1000, at => if at < background { heavy } else { light })
+  (
+    hunt,
+    of(hunt, [light, heavy], sample, Selection.new().replacing(Limit { measure: :mass, low: 30 })),
+  )
+}
+
+test "survivors are scaled up to the size of the box" {
+  (hunt, forecast) = with_survivors(9)
+  expect forecast == Forecast {
+    signal: F64(hunt.box_signal) / 2.0,
+    background: 36.0,
+    uncertainty: 12.0,
+    support: 9,
+  }
+}
+
+test "no surviving background looks wonderful, but not infinitely so" {
+  (_, forecast) = with_survivors(0)
+  expect forecast.background == 2.0 and forecast.uncertainty == 4.0
+  expect with_survivors(1).1.promise() < forecast.promise() < 150
+}

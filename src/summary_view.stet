@@ -1,0 +1,53 @@
+// Draws the two lines below the table, which say what its counts add up to.
+import extra/tui { Frame, Style }
+import ./forecast { Forecast }
+import ./paint
+import ./sigma { Tenths }
+
+pub const height = 2
+
+// A forecast that rests on fewer practice collisions than this gets a warning.
+const thin_support = 10
+
+pub fn draw_forecast(edit frame: Frame, top: Int, forecast: Forecast) {
+  frame.put(3, top, "Forecast for the box: ", paint.plain)
+  frame.append("{forecast.signal.to_fixed(1)} signal", paint.signal)
+  frame.append(" over ", paint.plain)
+  frame.append("{with_uncertainty(forecast)} background", paint.background)
+  draw_meter(edit frame, top + 1, forecast.promise())
+  if forecast.support < thin_support {
+    frame.append(
+      "  rests on {forecast.support.with_noun("practice collision", "practice collisions")}",
+      paint.warning,
+    )
+  }
+}
+
+fn with_uncertainty(forecast: Forecast) -> Text {
+  "{forecast.background.to_fixed(1)} ± {forecast.uncertainty.to_fixed(1)}"
+}
+
+// A bar with four cells for each sigma, and marks at the bars for evidence and discovery.
+fn draw_meter(edit frame: Frame, row: Int, tenths: Tenths) {
+  style = if tenths >= sigma.discovery {
+    paint.good
+  } else if tenths >= sigma.evidence {
+    paint.warning
+  } else {
+    paint.plain
+  }
+
+  frame.put(3, row, "{sigma.label(tenths).pad_end(6)} ", Style { ..style, bold: true })
+  for cell in 1..=32 {
+    needed = cell * 10 / 4
+    mark = if needed == sigma.evidence { "3" } else if needed == sigma.discovery { "5" } else { "" }
+    if tenths >= needed {
+      frame.append(if mark.is_empty() { "█" } else { mark }, Style {
+        ..style,
+        reverse: not mark.is_empty(),
+      })
+    } else {
+      frame.append(if mark.is_empty() { "·" } else { mark }, paint.faint)
+    }
+  }
+}
