@@ -1,5 +1,5 @@
 // Counts the collisions of a sample that survive limits.
-import ./collision { Collision, Measure }
+import ./collision { Collision, Measure, top_reading }
 import ./selection { Limit, Selection }
 
 // A collision survives if every limit holds of it. A reading that's right on a limit is kept.
@@ -50,4 +50,25 @@ pub fn for_row(sample: [Collision], selection: Selection, measure: Measure) -> R
     alone: survivors(sample, [selection.limit(measure)]),
     without: survivors(sample, selection.others(measure)),
   }
+}
+
+// For each reading of one measurement, the survivors that have it.
+pub fn histogram(sample: [Collision], limits: [Limit], measure: Measure) -> List<Size> {
+  claim result.size == top_reading + 1
+  claim every reading in 0..=top_reading {
+    result[reading]
+      == sample.count(event => survives(event, limits) and event.reading(measure) == reading)
+  }
+
+  var bins = List<Size>.filled(top_reading + 1, 0)
+  for at, event in sample {
+    invariant every reading in 0..=top_reading {
+      bins[reading]
+        == sample[..at].count(seen => survives(seen, limits) and seen.reading(measure) == reading)
+    }
+
+    if is_kept(event, limits) { bins[event.reading(measure)] += 1 }
+  }
+
+  bins
 }

@@ -41,3 +41,8 @@ test "sifting by one limit at a time, in any order, leaves as many" (
 
   expect survivors(events, limits.first_items(3)) == left.size
 }
+
+test "a histogram has the survivors at each reading" {
+  bins = histogram(sample, [mass_window], :angle)
+  expect bins[30] == 2 and bins[31] == 1 and bins.sum() == 3
+}

@@ -1,9 +1,10 @@
 // The colors and the drawing helpers that the parts of the screen share.
 import extra/tui { Frame, Style }
 
-// The screen is laid out for this many columns, and needs at least this many rows.
+// The screen is laid out for this many columns, and for a range of rows.
 pub const width = 80
 pub const min_height = 24
+pub const max_height = 34
 
 pub const plain = Style {}
 pub const strong = Style { bold: true }
@@ -11,6 +12,7 @@ pub const faint = Style { dim: true }
 pub const cursor = Style { reverse: true, bold: true }
 pub const signal = Style { color: :magenta }
 pub const background = Style { color: :cyan }
+pub const rejected = Style { color: :numbered(242), dim: true }
 pub const good = Style { color: :green }
 pub const warning = Style { color: :yellow }
 

@@ -4,6 +4,7 @@ import extra/tui { Frame }
 import ./app { App }
 import ./forecast
 import ./paint
+import ./plot_view
 import ./sheet
 import ./summary_view
 import ./table_view
@@ -63,8 +64,18 @@ fn draw(edit frame: Frame, app: App) {
     1 + table_view.height,
     forecast.of(app.hunt, app.practice.signal, app.practice.background, app.selection),
   )
-  paint.rule(edit frame, 1 + table_view.height + summary_view.height)
-  paint.keys(edit frame, frame.rows - 1, [
+  plot_top = 1 + table_view.height + summary_view.height
+  plot_height = min(frame.rows, paint.max_height) - plot_top - 2
+  plot_view.draw(
+    edit frame,
+    plot_top,
+    plot_height,
+    sheet.of_practice(app.practice),
+    app.selection,
+    app.measure,
+    app.side,
+  )
+  paint.keys(edit frame, plot_top + plot_height + 1, [
     ("↑↓", "row"),
     ("←→", "move"),
     ("Tab", "other end"),

@@ -79,3 +79,10 @@ test "a forecast that rests on little says so" {
   expect screen_after("{"L".repeat(12)}j{"L".repeat(12)}")
     .contains("rests on 0 practice collisions")
 }
+
+test "the plot follows the cursor, and marks the readings that are kept" {
+  screen = screen_after("jjLL\tHHH")
+  expect screen.contains("Angle, of the collisions that pass the others")
+  expect line_with(screen, "[") == "{"─".repeat(9)}[{"━".repeat(36)}]{"─".repeat(14)}"
+  expect line_with(screen, "90°") == "0° 45° 90° 135° 180°"
+}
