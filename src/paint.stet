@@ -23,10 +23,11 @@ pub fn right(edit frame: Frame, end: Int, row: Int, text: Str, style: Style) {
 
 pub fn rule(edit frame: Frame, row: Int) { frame.put(1, row, "─".repeat(width - 2), faint) }
 
-// Writes a line of keys, each with what it does.
-pub fn keys(edit frame: Frame, row: Int, hints: [(Str, Str)]) {
+// Writes a line such as "x clear  q quit", in which two spaces part the keys.
+pub fn keys(edit frame: Frame, row: Int, hints: Str) {
   frame.put(1, row, "", plain)
-  for (key, meaning) in hints {
+  for hint in hints.split_text("  ") {
+    (key, some(meaning)) = hint.cut(' ') else panic("a hint is a key and its meaning")
     frame.append(key, strong)
     frame.append(" {meaning}  ", faint)
   }

@@ -5,6 +5,7 @@ import ./app { App }
 import ./forecast
 import ./paint
 import ./plot_view
+import ./practice
 import ./sheet
 import ./summary_view
 import ./table_view
@@ -24,6 +25,7 @@ pub fn show(edit app: App) {
 
     cursor_keys(edit app)
     limit_keys(edit app)
+    if is_typed('m') { app.buy_practice() }
     ui.row(() => {
       ui.spacer()
       ui.canvas(width: :fixed(paint.width), (edit frame) => draw(edit frame, app))
@@ -49,37 +51,39 @@ fn limit_keys(edit app: App) {
 }
 
 fn draw(edit frame: Frame, app: App) {
-  frame.put(1, 0, "BEFORE OPENING THE BOX", paint.strong)
-  frame.append("  Hunting the {app.hunt.theory.name}", paint.signal)
-  table_view.draw(
-    edit frame,
-    1,
-    sheet.of_practice(app.practice),
-    app.selection,
-    app.measure,
-    app.side,
-  )
+  summary_top = 1 + table_view.height
+  plot_top = summary_top + summary_view.height
+  bottom = min(frame.rows, paint.max_height) - 1
+  samples = sheet.of_practice(app.practice)
+
+  draw_header(edit frame, app)
+  table_view.draw(edit frame, 1, samples, app.selection, app.measure, app.side)
   summary_view.draw_forecast(
     edit frame,
-    1 + table_view.height,
+    summary_top,
     forecast.of(app.hunt, app.practice.signal, app.practice.background, app.selection),
   )
-  plot_top = 1 + table_view.height + summary_view.height
-  plot_height = min(frame.rows, paint.max_height) - plot_top - 2
   plot_view.draw(
     edit frame,
     plot_top,
-    plot_height,
-    sheet.of_practice(app.practice),
+    bottom - 1 - plot_top,
+    samples,
     app.selection,
     app.measure,
     app.side,
   )
-  paint.keys(edit frame, plot_top + plot_height + 1, [
-    ("↑↓", "row"),
-    ("←→", "move"),
-    ("Tab", "other end"),
-    ("x", "clear"),
-    ("q", "quit"),
-  ])
+  frame.put(1, bottom - 1, app.notice, paint.warning)
+  paint.keys(edit frame, bottom, key_hints(app))
+}
+
+fn draw_header(edit frame: Frame, app: App) {
+  frame.put(1, 0, "BEFORE OPENING THE BOX", paint.strong)
+  frame.append("  the {app.hunt.theory.name}", paint.signal)
+  hours_left = practice.budget_hours - app.practice.hours_spent
+  paint.right(edit frame, paint.width - 1, 0, "{hours_left} h of computing left", paint.plain)
+}
+
+fn key_hints(app: App) -> Text {
+  more = if app.practice.price() is some(hours) { "m more data ({hours} h)  " } else { "" }
+  "↑↓ row  ←→ move  Tab end  x clear  {more}q quit"
 }

@@ -86,3 +86,22 @@ test "the plot follows the cursor, and marks the readings that are kept" {
   expect line_with(screen, "[") == "{"─".repeat(9)}[{"━".repeat(36)}]{"─".repeat(14)}"
   expect line_with(screen, "90°") == "0° 45° 90° 135° 180°"
 }
+
+test "m doubles the practice data, for computing time" {
+  expect screen_after("").contains("31 h of computing left")
+  screen = screen_after("mm")
+  expect screen.contains("28 h of computing left") and screen.contains("m more data (4 h)")
+  expect line_with(screen, "Pass every row") == "Pass every row 200 4,000"
+
+  spent = screen_after("mmmmmm")
+  expect spent.contains("There's no computing time left.") and not spent.contains("more data")
+  expect line_with(spent, "Pass every row") == "Pass every row 1,600 32,000"
+}
+
+test "new data tests the table, and the next edit clears that result" {
+  var player = Player.new()
+  meter = line_with(player.press("LLLLL\tHHHHH"), "σ")
+  (promise, _) = meter.cut(' ')
+  expect player.press("m").contains("Your table promised {promise}. On the fresh data alone")
+  expect not player.press("h").contains("promised")
+}
