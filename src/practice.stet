@@ -1,6 +1,6 @@
 // The simulated collisions that the player tunes on. Unlike the box's, they come sorted into signal
 // and background.
-import random { Rng }
+import random
 import ./collision { Collision }
 import ./theory { Theory }
 
@@ -16,7 +16,7 @@ pub type Practice {
   pub readonly signal: List<Collision>,
   pub readonly background: List<Collision>,
   pub readonly hours_spent: Hours = 0,
-  rng: Rng,
+  seed: u64,
 }
   // The player has just the data that they've paid for.
   claim @signal.size == batch_signal * (1 + @hours_spent)
@@ -25,9 +25,8 @@ pub type Practice {
 pub fn Practice.new(theory: Theory, seed: u64) -> Practice {
   claim result.hours_spent == 0
 
-  var rng = random.new(seed)
-  (signal, background) = simulate_batches(theory, 1, edit rng)
-  Practice { signal, background, rng }
+  (signal, background) = simulate_batches(theory, seed, first: 0, batches: 1)
+  Practice { signal, background, seed }
 }
 
 // The hours that it takes to double the sample, or none if there aren't that many left.
@@ -49,7 +48,7 @@ pub fn Practice.double(edit self, theory: Theory) {
   claim @background[..(old @background).size] == old @background
 
   hours = @price() else return
-  (signal, background) = simulate_batches(theory, hours, edit @rng)
+  (signal, background) = simulate_batches(theory, @seed, first: 1 + @hours_spent, batches: hours)
   @signal.append(signal)
   @background.append(background)
   @hours_spent += hours
@@ -57,9 +56,11 @@ pub fn Practice.double(edit self, theory: Theory) {
 
 fn simulate_batches(
   theory: Theory,
+  seed: u64,
+  first: Int,
   batches: Hours,
-  edit rng: Rng,
 ) -> (List<Collision>, List<Collision>) {
+  var rng = random.stream(seed, first)
   (
     List.filled_by(batches * batch_signal, _ => theory.signal.simulate(edit rng)),
     List.filled_by(batches * batch_background, _ => theory.simulate_background(edit rng)),
