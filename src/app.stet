@@ -1,28 +1,25 @@
 // The state of the interface, and what the player can do to it.
-import random
 import ./collision { Measure, measure_count }
 import ./forecast
-import ./hunt { Hunt }
-import ./practice { Practice }
-import ./selection { Limit, Selection, Side }
+import ./game { Game }
+import ./selection { Limit, Side }
 import ./sigma
 
+pub type Dialog = confirm_opening
+
 pub data App {
-  hunt: Hunt,
-  practice: Practice,
-  selection: Selection = Selection.new(),
+  game: Game,
   // The cursor is on one end of one row.
   measure: Measure = :mass,
   side: Side = :lower,
   // What came of the last thing that the player did, until they next edit the table.
   notice: Text = "",
+  dialog: Dialog? = none,
+  // For suspense, an opened box is counted a little at a time. This many collisions are left.
+  uncounted: Size = 0,
 }
 
-pub fn App.new(seed: u32) -> App {
-  var rng = random.new(seed)
-  hunt = Hunt.new(edit rng)
-  App { hunt, practice: Practice.new(hunt.theory, rng.next()) }
-}
+pub fn App.new(seed: u32) -> App { App { game: Game.new(seed) } }
 
 // The cursor wraps around at the top and the bottom.
 pub fn App.move_cursor(edit self, rows: i8) {
@@ -34,28 +31,44 @@ pub fn App.switch_side(edit self) {
 }
 
 pub fn App.move_limit(edit self, steps: i8) {
-  @set_limit(@selection.limit(@measure).moved(@side, steps))
+  @set_limit(@game.desk.selection.limit(@measure).moved(@side, steps))
 }
 
 pub fn App.clear_row(edit self) { @set_limit(Limit { measure: @measure }) }
 
 fn App.set_limit(edit self, limit: Limit) {
-  @selection = @selection.replacing(limit)
-  @notice.clear()
+  @game.act(:set(limit))
+  @notice = if @game.desk.stage is :opened(_) { "The table is frozen." } else { "" }
 }
 
 // The table hasn't been tuned on the new half of the data, so that half is a fair test of it.
 pub fn App.buy_practice(edit self) {
-  if @practice.price() is none {
+  if @game.desk.practice.price() is none {
     @notice = "There's no computing time left."
     return
   }
 
-  (signal, background) = (@practice.signal.size, @practice.background.size)
-  @practice.double(@hunt.theory)
-  tuned =
-    forecast.of(@hunt, @practice.signal[..signal], @practice.background[..background], @selection)
-  fresh =
-    forecast.of(@hunt, @practice.signal[signal..], @practice.background[background..], @selection)
-  @notice = "Your table promised {sigma.label(tuned.promise())}. On the fresh data alone, it gives {sigma.label(fresh.promise())}."
+  promised = @game.desk.forecast().promise()
+  (signal, background) = (@game.desk.practice.signal.size, @game.desk.practice.background.size)
+  @game.act(:buy_practice)
+
+  desk = @game.desk
+  fresh = forecast.of(
+    desk.hunt,
+    desk.practice.signal[signal..],
+    desk.practice.background[background..],
+    desk.selection,
+  )
+  @notice = "Your table promised {sigma.label(promised)}. "
+    + "On the fresh data alone, it gives {sigma.label(fresh.promise())}."
 }
+
+pub fn App.open_box(edit self) {
+  @game.act(:open)
+  :opened(opening) = @game.desk.stage else panic("a sealed box always opens")
+  @uncounted = opening.recorded.size
+  @dialog = none
+  @notice.clear()
+}
+
+pub fn App.count_more(edit self, collisions: Size) { @uncounted -= min(@uncounted, collisions) }

@@ -28,15 +28,21 @@ pub fn of(
   require signal.size > 0, background.size > 0
 
   support = counts.survivors(background, selection.limits)
-  weight = F64(box_background) / F64(background.size)
+  scale = weight(background)
   Forecast {
     signal: F64(counts.survivors(signal, selection.limits)) * F64(hunt.box_signal)
       / F64(signal.size),
-    background: weight * if support == 0 { unseen_background } else { F64(support) },
-    uncertainty: weight * F64(max(support, 1)).sqrt(),
+    background: scale * if support == 0 { unseen_background } else { F64(support) },
+    uncertainty: scale * F64(max(support, 1)).sqrt(),
     support,
   }
 }
 
+// How many of the box's background collisions each one in this sample stands for.
+pub fn weight(background: [Collision]) -> F64 { F64(box_background) / F64(background.size) }
+
 // The significance of a typical box that has the particle.
 pub fn Forecast.promise(self) -> Tenths { sigma.of(@signal + @background, @background) }
+
+// How significant a count from the box appears, if the forecast's background is right.
+pub fn Forecast.apparent(self, count: Size) -> Tenths { sigma.of(F64(count), @background) }

@@ -2,12 +2,17 @@
 import random
 import ./collision { Collision }
 import ./experiment { Experiment }
+import ./forecast { Forecast }
 import ./hunt { Hunt }
 import ./practice { Practice }
 import ./selection { Limit, Selection }
 
 // Everything that the player may know.
 pub data Desk { hunt: Hunt, practice: Practice, selection: Selection, stage: Stage }
+
+pub fn Desk.forecast(self) -> Forecast {
+  forecast.of(@hunt, @practice.signal, @practice.background, @selection)
+}
 
 pub type Stage = sealed | opened(Opening)
 

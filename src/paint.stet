@@ -1,5 +1,5 @@
 // The colors and the drawing helpers that the parts of the screen share.
-import extra/tui { Frame, Style }
+import extra/tui { Frame, Run, Style }
 
 // The screen is laid out for this many columns, and for a range of rows.
 pub const width = 80
@@ -12,6 +12,7 @@ pub const faint = Style { dim: true }
 pub const cursor = Style { reverse: true, bold: true }
 pub const signal = Style { color: :magenta }
 pub const background = Style { color: :cyan }
+pub const real = Style { color: :yellow }
 pub const rejected = Style { color: :numbered(242), dim: true }
 pub const good = Style { color: :green }
 pub const warning = Style { color: :yellow }
@@ -23,12 +24,14 @@ pub fn right(edit frame: Frame, end: Int, row: Int, text: Str, style: Style) {
 
 pub fn rule(edit frame: Frame, row: Int) { frame.put(1, row, "─".repeat(width - 2), faint) }
 
-// Writes a line such as "x clear  q quit", in which two spaces part the keys.
-pub fn keys(edit frame: Frame, row: Int, hints: Str) {
-  frame.put(1, row, "", plain)
+// Styles a line such as "x clear  q quit", in which two spaces part the keys.
+pub fn key_runs(hints: Str) -> List<Run> {
+  var runs = List<Run>()
   for hint in hints.split_text("  ") {
     (key, some(meaning)) = hint.cut(' ') else panic("a hint is a key and its meaning")
-    frame.append(key, strong)
-    frame.append(" {meaning}  ", faint)
+    runs.push(Run { text: key, style: strong })
+    runs.push(Run { text: " {meaning}  ", style: faint })
   }
+
+  runs
 }

@@ -1,15 +1,36 @@
-// The two samples that the table sets side by side.
+// The two samples that the table and the plot set side by side.
 import extra/tui { Style }
 import ./collision { Collision }
+import ./forecast
 import ./paint
 import ./practice { Practice }
 
-pub data Series { title: Str, sample: [Collision], style: Style }
+// With a `weight`, each collision stands for that many in the box.
+pub data Series { title: Str, sample: [Collision], style: Style, weight: F64? = none }
 pub data Sheet { first: Series, second: Series }
+
+// A number that's been scaled is marked, since it isn't a count.
+pub fn Series.label(self, count: Size) -> Text {
+  weight = @weight else return count.with_commas()
+  "~{((F64(count) * weight).round().to_int() else panic("weights are small")).with_commas()}"
+}
 
 pub fn of_practice(practice: Practice) -> Sheet {
   Sheet {
     first: Series { title: "signal", sample: practice.signal, style: paint.signal },
     second: Series { title: "backgr.", sample: practice.background, style: paint.background },
+  }
+}
+
+// The real sample, beside the background that practice leads the player to expect in it.
+pub fn of_opening(recorded: [Collision], practice: Practice) -> Sheet {
+  Sheet {
+    first: Series { title: "real", sample: recorded, style: paint.real },
+    second: Series {
+      title: "backgr.",
+      sample: practice.background,
+      style: paint.background,
+      weight: forecast.weight(practice.background),
+    },
   }
 }

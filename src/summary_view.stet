@@ -23,6 +23,22 @@ pub fn draw_forecast(edit frame: Frame, top: Int, forecast: Forecast) {
   }
 }
 
+// `count` is the real collisions that have passed so far, with `uncounted` still to be tried.
+pub fn draw_opening(edit frame: Frame, top: Int, forecast: Forecast, count: Size, uncounted: Size) {
+  frame.put(3, top, "The box has ", paint.plain)
+  frame.append("{count.with_commas()}", Style { ..paint.real, bold: true })
+  frame.append(". You forecast ", paint.plain)
+  frame.append("{with_uncertainty(forecast)} background", paint.background)
+  frame.append(", ", paint.plain)
+  frame.append("{forecast.signal.to_fixed(1)} signal", paint.signal)
+  if uncounted > 0 {
+    frame.put(3, top + 1, "Counting, with {uncounted.with_commas()} to go…", paint.real)
+  } else {
+    draw_meter(edit frame, top + 1, forecast.apparent(count))
+    frame.append("  if that background is right", paint.faint)
+  }
+}
+
 fn with_uncertainty(forecast: Forecast) -> Text {
   "{forecast.background.to_fixed(1)} ± {forecast.uncertainty.to_fixed(1)}"
 }

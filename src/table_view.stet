@@ -63,21 +63,21 @@ fn draw_counts(edit frame: Frame, top: Int, shift: Int, series: Series, selectio
       edit frame,
       alone_end + shift,
       top + 1 + index,
-      row.alone.with_commas(),
+      series.label(row.alone),
       series.style,
     )
     paint.right(
       edit frame,
       without_end + shift,
       top + 1 + index,
-      row.without.with_commas(),
+      series.label(row.without),
       series.style,
     )
   }
 
   total = counts.survivors(series.sample, selection.limits)
   bottom = top + 1 + measure_count
-  paint.right(edit frame, alone_end + shift, bottom, total.with_commas(), Style {
+  paint.right(edit frame, alone_end + shift, bottom, series.label(total), Style {
     ..series.style,
     bold: true,
   })

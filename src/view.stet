@@ -2,16 +2,27 @@
 import extra/term_ui as ui
 import extra/tui { Frame }
 import ./app { App }
-import ./forecast
+import ./counts
+import ./dialogs
+import ./game { Desk }
 import ./paint
 import ./plot_view
 import ./practice
-import ./sheet
+import ./sheet { Sheet }
 import ./summary_view
 import ./table_view
 
 // How many steps a limit moves when Shift is held.
 const stride: i8 = 5
+
+// An opened box takes about three seconds to count.
+const counting_beat = 40ms
+const counted_per_beat = 50
+
+// The header has the first row, and the parts of the screen follow it in this order.
+const table_top = 1
+const summary_top = table_top + table_view.height
+const plot_top = summary_top + summary_view.height
 
 // This runs again after every key or timer, so the state only changes inside a handler.
 pub fn show(edit app: App) {
@@ -25,12 +36,18 @@ pub fn show(edit app: App) {
 
     cursor_keys(edit app)
     limit_keys(edit app)
-    if is_typed('m') { app.buy_practice() }
+    match app.game.desk.stage {
+      :sealed => sealed_keys(edit app)
+      :opened(_) => opened_keys(edit app)
+    }
+
     ui.row(() => {
       ui.spacer()
       ui.canvas(width: :fixed(paint.width), (edit frame) => draw(edit frame, app))
       ui.spacer()
     })
+
+    dialogs.show(edit app)
   })
 }
 
@@ -50,40 +67,70 @@ fn limit_keys(edit app: App) {
   if is_typed('x') { app.clear_row() }
 }
 
-fn draw(edit frame: Frame, app: App) {
-  summary_top = 1 + table_view.height
-  plot_top = summary_top + summary_view.height
-  bottom = min(frame.rows, paint.max_height) - 1
-  samples = sheet.of_practice(app.practice)
-
-  draw_header(edit frame, app)
-  table_view.draw(edit frame, 1, samples, app.selection, app.measure, app.side)
-  summary_view.draw_forecast(
-    edit frame,
-    summary_top,
-    forecast.of(app.hunt, app.practice.signal, app.practice.background, app.selection),
-  )
-  plot_view.draw(
-    edit frame,
-    plot_top,
-    bottom - 1 - plot_top,
-    samples,
-    app.selection,
-    app.measure,
-    app.side,
-  )
-  frame.put(1, bottom - 1, app.notice, paint.warning)
-  paint.keys(edit frame, bottom, key_hints(app))
+fn sealed_keys(edit app: App) {
+  if is_typed('m') { app.buy_practice() }
+  if is_typed('o') { app.dialog = :confirm_opening }
 }
 
-fn draw_header(edit frame: Frame, app: App) {
+fn opened_keys(edit app: App) {
+  if app.uncounted > 0 {
+    if ui.every("count", counting_beat) { app.count_more(counted_per_beat) }
+    if ui.is_pressed(:enter) { app.count_more(app.uncounted) }
+  }
+}
+
+fn draw(edit frame: Frame, app: App) {
+  desk = app.game.desk
+  draw_header(edit frame, desk)
+  match desk.stage {
+    :sealed => {
+      draw_samples(edit frame, app, sheet.of_practice(desk.practice))
+      summary_view.draw_forecast(edit frame, summary_top, desk.forecast())
+    }
+    :opened(opening) => {
+      counted = opening.recorded[app.uncounted..]
+      draw_samples(edit frame, app, sheet.of_opening(counted, desk.practice))
+      passed = counts.survivors(counted, opening.frozen.limits)
+      summary_view.draw_opening(edit frame, summary_top, desk.forecast(), passed, app.uncounted)
+    }
+  }
+
+  frame.put(1, notice_row(frame), app.notice, paint.warning)
+  frame.put_row(1, notice_row(frame) + 1, paint.key_runs(key_hints(app)))
+}
+
+fn notice_row(frame: Frame) -> Int { min(frame.rows, paint.max_height) - 2 }
+
+fn draw_samples(edit frame: Frame, app: App, samples: Sheet) {
+  limits = app.game.desk.selection
+  table_view.draw(edit frame, table_top, samples, limits, app.measure, app.side)
+  plot_height = notice_row(frame) - plot_top
+  plot_view.draw(edit frame, plot_top, plot_height, samples, limits, app.measure, app.side)
+}
+
+fn draw_header(edit frame: Frame, desk: Desk) {
   frame.put(1, 0, "BEFORE OPENING THE BOX", paint.strong)
-  frame.append("  the {app.hunt.theory.name}", paint.signal)
-  hours_left = practice.budget_hours - app.practice.hours_spent
-  paint.right(edit frame, paint.width - 1, 0, "{hours_left} h of computing left", paint.plain)
+  frame.append("  the {desk.hunt.theory.name}", paint.signal)
+  status = match desk.stage {
+    :sealed => "{practice.budget_hours - desk.practice.hours_spent} h of computing left"
+    :opened(_) => "the box is open"
+  }
+
+  paint.right(edit frame, paint.width - 1, 0, status, paint.plain)
 }
 
 fn key_hints(app: App) -> Text {
-  more = if app.practice.price() is some(hours) { "m more data ({hours} h)  " } else { "" }
-  "↑↓ row  ←→ move  Tab end  x clear  {more}q quit"
+  match app.game.desk.stage {
+    :sealed => {
+      more = if app.game.desk.practice.price() is some(hours) {
+        "m more data ({hours} h)  "
+      } else {
+        ""
+      }
+
+      "↑↓ row  ←→ move  Tab end  x clear  {more}o open  q quit"
+    }
+    :opened(_) if app.uncounted > 0 => "Enter skip ahead  q quit"
+    :opened(_) => "↑↓ row  q quit"
+  }
 }

@@ -1,9 +1,12 @@
 // A Session runs the view with no terminal.
+import ./experiment { Experiment }
+import ./game { Game }
 
 const up = "\x1b[A"
 const down = "\x1b[B"
 const right = "\x1b[C"
 const left = "\x1b[D"
+const escape = "\x1b"
 const shift_right = "\x1b[1;2C"
 const shift_left = "\x1b[1;2D"
 
@@ -51,8 +54,7 @@ test "x clears only the row that the cursor is on" {
 test "a window that's too small says so, and takes no key but q" {
   var player = Player.new()
   player.session.resize(each((79, 24), (80, 23)))
-  expect player.press("L").contains("at least 80 by 24")
-    and player.app.selection == App.new(1).selection
+  expect player.press("L").contains("at least 80 by 24") and player.app == App.new(1)
   _ = player.press("q")
   expect player.session.has_quit()
 }
@@ -62,8 +64,8 @@ test "each row shows the practice signal and background that survive" {
   expect line_with(player.press(""), "Pass every row") == "Pass every row 50 1,000"
 
   screen = player.press("LLLLLL")
-  signal = player.app.practice.signal.count(event => event.readings[0] >= 30)
-  background = player.app.practice.background.count(event => event.readings[0] >= 30)
+  signal = player.app.game.desk.practice.signal.count(event => event.readings[0] >= 30)
+  background = player.app.game.desk.practice.background.count(event => event.readings[0] >= 30)
   expect line_with(screen, "Mass") == "▸ Mass 160 GeV 220 GeV {signal} {background} 50 1,000"
   expect line_with(screen, "Tracks") == "Tracks 2 62 50 1,000 {signal} {background}"
   expect line_with(screen, "Pass every row") == "Pass every row {signal} {background}"
@@ -104,4 +106,60 @@ test "new data tests the table, and the next edit clears that result" {
   (promise, _) = meter.cut(' ')
   expect player.press("m").contains("Your table promised {promise}. On the fresh data alone")
   expect not player.press("h").contains("promised")
+}
+
+test "the box only opens after y" {
+  var player = Player.new()
+  expect player.press("o").contains("Open the box?")
+  expect player.press(each("n", escape)) == screen_after("")
+  expect player.press("y") == screen_after("")
+  expect player.press("oy").contains("the box is open")
+}
+
+test "an opened box is counted in a few seconds, or at once after Enter" {
+  var player = Player.new()
+  expect player.press("LLLLLLoy").contains("The box has 0.")
+  for _ in 0..100 {
+    player.session.advance(counting_beat)
+    _ = player.press("")
+  }
+
+  screen = player.press("")
+  expect screen == screen_after("LLLLLLoy\r") and not screen.contains("Counting")
+  :opened(opening) = player.app.game.desk.stage else panic("it's open")
+  passed = opening.recorded.count(event => event.readings[0] >= 30)
+  expect screen.contains("The box has {passed.with_commas()}.")
+}
+
+test "the table is frozen once the box is open" {
+  var player = Player.new()
+  _ = player.press("Loy\r")
+  before = player.app.game
+  expect player.press("Lxmo").contains("The table is frozen.") and player.app.game == before
+}
+
+// The same hunt and practice data as in `Player.new`, with another box.
+fn Player.with_box(has_particle: Bool) -> Player {
+  var player = Player.new(), seed: u64 = 0
+  desk = player.app.game.desk
+  while Experiment.run(desk.hunt, seed).has_particle != has_particle { seed += 1 }
+  player.app.game = Game.sealing(desk.hunt, desk.practice, Experiment.run(desk.hunt, seed))
+  player
+}
+
+test "no screen before the opening depends on the box" (choices: List<u8>) {
+  var full = Player.with_box(true), empty = Player.with_box(false)
+  keys = [
+    "j", "k", "h", "l", "H", "L", "L", "\t", "x", "m", "o", "n", "?", "\r", "c", "w", "r", "p", "f",
+  ]
+  for choice in choices.first_items(20) {
+    key = keys[choice % keys.size]
+    expect full.press(key) == empty.press(key)
+    expect full.app.game.desk.stage is :sealed
+  }
+}
+
+test "the screen does depend on the box after it" {
+  var full = Player.with_box(true), empty = Player.with_box(false)
+  expect full.press("oy\r") != empty.press("oy\r")
 }

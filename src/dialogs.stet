@@ -1,0 +1,37 @@
+// The dialogs that cover the table, and their keys.
+import extra/term_ui as ui
+import ./app { App }
+import ./paint
+import ./sigma
+
+pub fn show(edit app: App) {
+  current = app.dialog else return
+  match current {
+    :confirm_opening => confirm_opening(edit app)
+  }
+}
+
+fn dialog(title: Str, children: fn()) {
+  ui.dialog(title, title, width: :fixed(76), () => ui.column(padding: (1, 0), () => {
+    children()
+
+    // A dialog takes every key.
+    if ui.is_pressed(:char('q')) { ui.quit() }
+  }))
+}
+
+fn keys(hints: Str) {
+  ui.label("")
+  ui.styled_text(paint.key_runs(hints))
+}
+
+fn confirm_opening(edit app: App) {
+  dialog("Open the box?", () => {
+    ui.text(
+      "Your table promises {sigma.label(app.game.desk.forecast().promise())}. Opening the box freezes it, and there's no second try."
+    )
+    keys("y open it  Esc keep tuning")
+    if ui.is_pressed(:char('y')) { app.open_box() }
+    if ui.is_pressed(:escape) or ui.is_pressed(:char('n')) { app.dialog = none }
+  })
+}
