@@ -5,7 +5,9 @@ import ./experiment { Experiment }
 import ./forecast { Forecast }
 import ./hunt { Hunt }
 import ./practice { Practice }
+import ./scoring { Decision }
 import ./selection { Limit, Selection }
+import ./verdict { Verdict, judge }
 
 // Everything that the player may know.
 pub data Desk { hunt: Hunt, practice: Practice, selection: Selection, stage: Stage }
@@ -14,18 +16,43 @@ pub fn Desk.forecast(self) -> Forecast {
   forecast.of(@hunt, @practice.signal, @practice.background, @selection)
 }
 
-pub type Stage = sealed | opened(Opening)
+pub type Stage = sealed | opened(Opening) | judged(Opening, Verdict)
 
 // The table as it was frozen, and the real sample, with nothing to say which collisions are signal.
 pub data Opening { frozen: Selection, recorded: List<Collision> }
 
-pub type Action = set(Limit) | buy_practice | open
+pub fn Stage.opening(self) -> Opening? {
+  match self {
+    :sealed => none
+    :opened(opening) | :judged(opening, _) => opening
+  }
+}
+
+pub type Action = set(Limit) | buy_practice | open | decide(Decision)
 
 pub type Game { pub readonly desk: Desk, box: Experiment }
   // Nothing changes what's in the box.
   claim every method { identical(@box, old @box) }
   // Opening shows that very sample.
   claim if @desk.stage is :opened(opening) { opening.recorded == @box.recorded }
+  // The score comes from the box, the frozen table, the computing time and the decision alone.
+  claim if @desk.stage is :judged(opening, verdict) {
+    identical(
+      verdict,
+      judge(@desk.hunt, @box, opening.frozen, @desk.practice.hours_spent, verdict.decision),
+    )
+  }
+  // An open box is never sealed or opened again, and no more computing time can be spent.
+  claim every method {
+    if (old @desk.stage).opening() is some(opening) {
+      @desk.stage.opening() == opening and identical(@desk.practice, old @desk.practice)
+    }
+  }
+  // A verdict is final.
+  claim every method {
+    if old @desk.stage is :judged(_, _) { identical(@desk.stage, old @desk.stage) }
+  }
+  claim every method { identical(@desk.hunt, old @desk.hunt) }
 
 pub fn Game.new(seed: u32) -> Game {
   var rng = random.new(seed)
@@ -52,14 +79,25 @@ pub fn Game.act(edit self, action: Action) {
     }
   }
 
-  claim if old @desk.stage is :opened(_) { identical(self, old self) }
+  // The decision is all that can follow, so no edit can inform it.
+  claim if old @desk.stage is :opened(_) {
+    if action is :decide(decision) {
+      @desk.stage is :judged(_, verdict) and verdict.decision == decision
+    } else {
+      identical(self, old self)
+    }
+  }
 
   match (@desk.stage, action) {
-    (:sealed, :set(limit)) => @desk.selection = @desk.selection.replacing(limit)
+    (:sealed | :judged(_, _), :set(limit)) => @desk.selection = @desk.selection.replacing(limit)
     (:sealed, :buy_practice) => @desk.practice.double(@desk.hunt.theory)
     (:sealed, :open) =>
       @desk.stage = :opened(Opening { frozen: @desk.selection, recorded: @box.recorded })
-    (:opened(_), _) => {}
+    (:opened(opening), :decide(decision)) => {
+      hours = @desk.practice.hours_spent
+      @desk.stage = :judged(opening, judge(@desk.hunt, @box, opening.frozen, hours, decision))
+    }
+    else => {}
   }
 }
 

@@ -1,7 +1,7 @@
 // Significance: how far a count stands above its background, in standard deviations.
 
 // In tenths, so that the number on the screen is the very one that's scored.
-pub type Tenths = Int
+pub type Tenths = i32
 
 // The usual bars for "evidence" and for "discovery".
 pub const evidence = 30
@@ -19,7 +19,7 @@ pub fn exact(count: F64, background: F64) -> F64 {
 }
 
 pub fn of(count: F64, background: F64) -> Tenths {
-  (exact(count, background) * 10.0).round().to_int() else panic("counts are finite")
+  i32((exact(count, background) * 10.0).round().to_int() else panic("counts are finite"))
 }
 
 pub fn label(tenths: Tenths) -> Text {

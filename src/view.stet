@@ -38,7 +38,7 @@ pub fn show(edit app: App) {
     limit_keys(edit app)
     match app.game.desk.stage {
       :sealed => sealed_keys(edit app)
-      :opened(_) => opened_keys(edit app)
+      :opened(_) | :judged(_, _) => opened_keys(edit app)
     }
 
     ui.row(() => {
@@ -87,7 +87,7 @@ fn draw(edit frame: Frame, app: App) {
       draw_samples(edit frame, app, sheet.of_practice(desk.practice))
       summary_view.draw_forecast(edit frame, summary_top, desk.forecast())
     }
-    :opened(opening) => {
+    :opened(opening) | :judged(opening, _) => {
       counted = opening.recorded[app.uncounted..]
       draw_samples(edit frame, app, sheet.of_opening(counted, desk.practice))
       passed = counts.survivors(counted, opening.frozen.limits)
@@ -113,7 +113,7 @@ fn draw_header(edit frame: Frame, desk: Desk) {
   frame.append("  the {desk.hunt.theory.name}", paint.signal)
   status = match desk.stage {
     :sealed => "{practice.budget_hours - desk.practice.hours_spent} h of computing left"
-    :opened(_) => "the box is open"
+    :opened(_) | :judged(_, _) => "the box is open"
   }
 
   paint.right(edit frame, paint.width - 1, 0, status, paint.plain)
@@ -131,6 +131,6 @@ fn key_hints(app: App) -> Text {
       "↑↓ row  ←→ move  Tab end  x clear  {more}o open  q quit"
     }
     :opened(_) if app.uncounted > 0 => "Enter skip ahead  q quit"
-    :opened(_) => "↑↓ row  q quit"
+    :opened(_) | :judged(_, _) => "↑↓ row  q quit"
   }
 }
