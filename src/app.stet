@@ -2,10 +2,11 @@
 import ./collision { Measure, measure_count }
 import ./forecast
 import ./game { Game }
-import ./selection { Limit, Side }
+import ./scoring { Decision }
+import ./selection { Limit, Selection, Side }
 import ./sigma
 
-pub type Dialog = confirm_opening
+pub type Dialog = confirm_opening | report
 
 pub data App {
   game: Game,
@@ -72,3 +73,14 @@ pub fn App.open_box(edit self) {
 }
 
 pub fn App.count_more(edit self, collisions: Size) { @uncounted -= min(@uncounted, collisions) }
+
+pub fn App.decide(edit self, decision: Decision) {
+  @game.act(:decide(decision))
+  @dialog = :report
+  @notice.clear()
+}
+
+// Fills in the whole table, to see in hindsight how it would have done.
+pub fn App.load(edit self, selection: Selection) {
+  for limit in selection.limits { @set_limit(limit) }
+}

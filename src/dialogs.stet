@@ -2,12 +2,14 @@
 import extra/term_ui as ui
 import ./app { App }
 import ./paint
+import ./report
 import ./sigma
 
 pub fn show(edit app: App) {
   current = app.dialog else return
   match current {
     :confirm_opening => confirm_opening(edit app)
+    :report => show_report(edit app)
   }
 }
 
@@ -33,5 +35,14 @@ fn confirm_opening(edit app: App) {
     keys("y open it  Esc keep tuning")
     if ui.is_pressed(:char('y')) { app.open_box() }
     if ui.is_pressed(:escape) or ui.is_pressed(:char('n')) { app.dialog = none }
+  })
+}
+
+fn show_report(edit app: App) {
+  dialog("The verdict", () => {
+    :judged(opening, verdict) = app.game.desk.stage else panic("a report follows a decision")
+    report.show(app.game.desk, opening, verdict)
+    keys("Enter look inside the box  q quit")
+    if ui.is_pressed(:enter) or ui.is_pressed(:escape) { app.dialog = none }
   })
 }

@@ -15,6 +15,7 @@ pub const background = Style { color: :cyan }
 pub const real = Style { color: :yellow }
 pub const rejected = Style { color: :numbered(242), dim: true }
 pub const good = Style { color: :green }
+pub const bad = Style { color: :red }
 pub const warning = Style { color: :yellow }
 
 // Writes text so that it ends just before the column `end`.

@@ -1,6 +1,7 @@
 // The two samples that the table and the plot set side by side.
 import extra/tui { Style }
 import ./collision { Collision }
+import ./experiment { Experiment }
 import ./forecast
 import ./paint
 import ./practice { Practice }
@@ -15,10 +16,14 @@ pub fn Series.label(self, count: Size) -> Text {
   "~{((F64(count) * weight).round().to_int() else panic("weights are small")).with_commas()}"
 }
 
-pub fn of_practice(practice: Practice) -> Sheet {
+pub fn of_practice(practice: Practice) -> Sheet { sorted(practice.signal, practice.background) }
+
+pub fn of_truth(truth: Experiment) -> Sheet { sorted(truth.signal, truth.background) }
+
+fn sorted(signal: [Collision], background: [Collision]) -> Sheet {
   Sheet {
-    first: Series { title: "signal", sample: practice.signal, style: paint.signal },
-    second: Series { title: "backgr.", sample: practice.background, style: paint.background },
+    first: Series { title: "signal", sample: signal, style: paint.signal },
+    second: Series { title: "backgr.", sample: background, style: paint.background },
   }
 }
 

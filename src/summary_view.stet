@@ -39,6 +39,20 @@ pub fn draw_opening(edit frame: Frame, top: Int, forecast: Forecast, count: Size
   }
 }
 
+pub fn draw_hindsight(edit frame: Frame, top: Int, reach: Tenths, is_frozen_table: Bool) {
+  frame.put(
+    3,
+    top,
+    "These are the box's collisions. Edits no longer change the score.",
+    paint.plain,
+  )
+  draw_meter(edit frame, top + 1, reach)
+  frame.append(
+    "  true reach of {if is_frozen_table { "your frozen" } else { "this" }} table",
+    paint.faint,
+  )
+}
+
 fn with_uncertainty(forecast: Forecast) -> Text {
   "{forecast.background.to_fixed(1)} ± {forecast.uncertainty.to_fixed(1)}"
 }

@@ -38,7 +38,8 @@ pub fn show(edit app: App) {
     limit_keys(edit app)
     match app.game.desk.stage {
       :sealed => sealed_keys(edit app)
-      :opened(_) | :judged(_, _) => opened_keys(edit app)
+      :opened(_) => opened_keys(edit app)
+      :judged(_, _) => judged_keys(edit app)
     }
 
     ui.row(() => {
@@ -76,7 +77,16 @@ fn opened_keys(edit app: App) {
   if app.uncounted > 0 {
     if ui.every("count", counting_beat) { app.count_more(counted_per_beat) }
     if ui.is_pressed(:enter) { app.count_more(app.uncounted) }
+  } else {
+    if is_typed('c') { app.decide(:claim_it) }
+    if is_typed('w') { app.decide(:withhold) }
   }
+}
+
+fn judged_keys(edit app: App) {
+  if is_typed('f') and app.game.desk.stage.opening() is some(opening) { app.load(opening.frozen) }
+  if is_typed('p') { app.load(app.game.desk.hunt.par) }
+  if is_typed('r') { app.dialog = :report }
 }
 
 fn draw(edit frame: Frame, app: App) {
@@ -87,11 +97,16 @@ fn draw(edit frame: Frame, app: App) {
       draw_samples(edit frame, app, sheet.of_practice(desk.practice))
       summary_view.draw_forecast(edit frame, summary_top, desk.forecast())
     }
-    :opened(opening) | :judged(opening, _) => {
+    :opened(opening) => {
       counted = opening.recorded[app.uncounted..]
       draw_samples(edit frame, app, sheet.of_opening(counted, desk.practice))
       passed = counts.survivors(counted, opening.frozen.limits)
       summary_view.draw_opening(edit frame, summary_top, desk.forecast(), passed, app.uncounted)
+    }
+    :judged(opening, verdict) => {
+      draw_samples(edit frame, app, sheet.of_truth(verdict.truth))
+      reach = desk.hunt.reach(desk.selection)
+      summary_view.draw_hindsight(edit frame, summary_top, reach, desk.selection == opening.frozen)
     }
   }
 
@@ -113,7 +128,8 @@ fn draw_header(edit frame: Frame, desk: Desk) {
   frame.append("  the {desk.hunt.theory.name}", paint.signal)
   status = match desk.stage {
     :sealed => "{practice.budget_hours - desk.practice.hours_spent} h of computing left"
-    :opened(_) | :judged(_, _) => "the box is open"
+    :opened(_) => "the box is open"
+    :judged(_, verdict) => "scored {verdict.score}"
   }
 
   paint.right(edit frame, paint.width - 1, 0, status, paint.plain)
@@ -131,6 +147,7 @@ fn key_hints(app: App) -> Text {
       "↑↓ row  ←→ move  Tab end  x clear  {more}o open  q quit"
     }
     :opened(_) if app.uncounted > 0 => "Enter skip ahead  q quit"
-    :opened(_) | :judged(_, _) => "↑↓ row  q quit"
+    :opened(_) => "↑↓ row  c claim a discovery  w withhold the claim  q quit"
+    :judged(_, _) => "↑↓←→ edit  f your table  p par table  r report  q quit"
   }
 }

@@ -163,3 +163,43 @@ test "the screen does depend on the box after it" {
   var full = Player.with_box(true), empty = Player.with_box(false)
   expect full.press("oy\r") != empty.press("oy\r")
 }
+
+test "there's no deciding until the count is done" {
+  expect screen_after("oycw") == screen_after("oy")
+}
+
+test "each decision gets its report" {
+  (has_particle, keys, headline, score) = each(
+    (true, "c", "DISCOVERY! The perhapson is real", "Score 795"),
+    (true, "w", "SCOOPED.", "Score -5"),
+    (false, "c", "RETRACTED. There is no perhapson", "Score -505"),
+    (false, "w", "RULED OUT.", "Score 495"),
+  )
+  var player = Player.with_box(has_particle)
+  player.app.load(player.app.game.desk.hunt.par)
+  screen = player.press("moy\r{keys}")
+  expect screen.contains(headline) and line_with(screen, "Score").contains(score)
+}
+
+test "a true claim with an untuned table is only a lucky guess" {
+  var player = Player.with_box(true)
+  expect player.press("oy\rc").contains("A LUCKY GUESS.")
+}
+
+test "edits in hindsight change the counts, but not the report" {
+  var player = Player.with_box(true)
+  report = player.press("LLLoy\rc")
+  inside = player.press("\r")
+  expect inside.contains("true reach of your frozen table")
+
+  edited = player.press(each("LL", "x", "p"))
+  expect line_with(edited, "Pass every row") != line_with(inside, "Pass every row")
+  expect line_with(edited, "scored") == line_with(inside, "scored")
+  again = player.press("cwmor")
+  for title in ["kept", "Background to", "Reach of", "Evidence in", "Score"] {
+    expect line_with(again, title).split_text("│").get(1)
+      == line_with(report, title).split_text("│").get(1)
+  }
+
+  expect player.press("\rf") == inside
+}
