@@ -6,10 +6,13 @@ import ./scoring { Decision }
 import ./selection { Limit, Selection, Side }
 import ./sigma
 
-pub type Dialog = confirm_opening | report
+pub type Dialog = briefing | confirm_opening | report
 
 pub data App {
+  seed: u32,
   game: Game,
+  // The scores of this sitting's earlier hunts.
+  earlier: List<Int> = [],
   // The cursor is on one end of one row.
   measure: Measure = :mass,
   side: Side = :lower,
@@ -20,7 +23,18 @@ pub data App {
   uncounted: Size = 0,
 }
 
-pub fn App.new(seed: u32) -> App { App { game: Game.new(seed) } }
+pub fn App.new(seed: u32) -> App { App { seed, game: Game.new(seed), dialog: :briefing } }
+
+// A hunt has to be judged before the next one starts, so a bad box can't be dodged.
+pub fn App.next_hunt(edit self) {
+  :judged(_, verdict) = @game.desk.stage else return
+  seed = @seed +% 1
+  self = App { seed, game: Game.new(seed), earlier: @earlier + [verdict.score] }
+}
+
+pub fn App.total(self) -> Int {
+  @earlier.sum() + if @game.desk.stage is :judged(_, verdict) { verdict.score } else { 0 }
+}
 
 // The cursor wraps around at the top and the bottom.
 pub fn App.move_cursor(edit self, rows: i8) {

@@ -1,6 +1,7 @@
 // The dialogs that cover the table, and their keys.
 import extra/term_ui as ui
 import ./app { App }
+import ./briefing
 import ./paint
 import ./report
 import ./sigma
@@ -8,6 +9,7 @@ import ./sigma
 pub fn show(edit app: App) {
   current = app.dialog else return
   match current {
+    :briefing => show_briefing(edit app)
     :confirm_opening => confirm_opening(edit app)
     :report => show_report(edit app)
   }
@@ -27,6 +29,16 @@ fn keys(hints: Str) {
   ui.styled_text(paint.key_runs(hints))
 }
 
+fn show_briefing(edit app: App) {
+  dialog("Before Opening the Box", () => {
+    briefing.show(app.game.desk.hunt)
+    keys("Enter go to the table  q quit")
+    if ui.is_pressed(:enter) or ui.is_pressed(:escape) or ui.is_pressed(:char('?')) {
+      app.dialog = none
+    }
+  })
+}
+
 fn confirm_opening(edit app: App) {
   dialog("Open the box?", () => {
     ui.text(
@@ -39,10 +51,12 @@ fn confirm_opening(edit app: App) {
 }
 
 fn show_report(edit app: App) {
-  dialog("The verdict", () => {
+  // The seed decides what's in the box, so it isn't shown any earlier.
+  dialog("The verdict on seed {app.seed}", () => {
     :judged(opening, verdict) = app.game.desk.stage else panic("a report follows a decision")
     report.show(app.game.desk, opening, verdict)
-    keys("Enter look inside the box  q quit")
+    keys("Enter look inside the box  n next hunt  q quit")
+    if ui.is_pressed(:char('n')) { app.next_hunt() }
     if ui.is_pressed(:enter) or ui.is_pressed(:escape) { app.dialog = none }
   })
 }

@@ -4,7 +4,6 @@ import extra/tui { Frame }
 import ./app { App }
 import ./counts
 import ./dialogs
-import ./game { Desk }
 import ./paint
 import ./plot_view
 import ./practice
@@ -34,6 +33,7 @@ pub fn show(edit app: App) {
       )
     }
 
+    if is_typed('?') { app.dialog = :briefing }
     cursor_keys(edit app)
     limit_keys(edit app)
     match app.game.desk.stage {
@@ -87,11 +87,12 @@ fn judged_keys(edit app: App) {
   if is_typed('f') and app.game.desk.stage.opening() is some(opening) { app.load(opening.frozen) }
   if is_typed('p') { app.load(app.game.desk.hunt.par) }
   if is_typed('r') { app.dialog = :report }
+  if is_typed('n') { app.next_hunt() }
 }
 
 fn draw(edit frame: Frame, app: App) {
   desk = app.game.desk
-  draw_header(edit frame, desk)
+  draw_header(edit frame, app)
   match desk.stage {
     :sealed => {
       draw_samples(edit frame, app, sheet.of_practice(desk.practice))
@@ -123,16 +124,17 @@ fn draw_samples(edit frame: Frame, app: App, samples: Sheet) {
   plot_view.draw(edit frame, plot_top, plot_height, samples, limits, app.measure, app.side)
 }
 
-fn draw_header(edit frame: Frame, desk: Desk) {
+fn draw_header(edit frame: Frame, app: App) {
+  desk = app.game.desk
   frame.put(1, 0, "BEFORE OPENING THE BOX", paint.strong)
-  frame.append("  the {desk.hunt.theory.name}", paint.signal)
+  frame.append("  #{app.earlier.size + 1} {desk.hunt.theory.name}", paint.signal)
   status = match desk.stage {
     :sealed => "{practice.budget_hours - desk.practice.hours_spent} h of computing left"
     :opened(_) => "the box is open"
     :judged(_, verdict) => "scored {verdict.score}"
   }
 
-  paint.right(edit frame, paint.width - 1, 0, status, paint.plain)
+  paint.right(edit frame, paint.width - 1, 0, "{status} · total {app.total()}", paint.plain)
 }
 
 fn key_hints(app: App) -> Text {
@@ -144,10 +146,10 @@ fn key_hints(app: App) -> Text {
         ""
       }
 
-      "↑↓ row  ←→ move  Tab end  x clear  {more}o open  q quit"
+      "↑↓ row  ←→ move  Tab end  x clear  {more}o open  ? help  q quit"
     }
     :opened(_) if app.uncounted > 0 => "Enter skip ahead  q quit"
-    :opened(_) => "↑↓ row  c claim a discovery  w withhold the claim  q quit"
-    :judged(_, _) => "↑↓←→ edit  f your table  p par table  r report  q quit"
+    :opened(_) => "↑↓ row  c claim a discovery  w withhold the claim  ? help  q quit"
+    :judged(_, _) => "↑↓←→ edit  f your table  p par table  r report  n next hunt  q quit"
   }
 }

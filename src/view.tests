@@ -13,7 +13,7 @@ const shift_left = "\x1b[1;2D"
 type Player { app: App, session: ui.Session }
 
 fn Player.new() -> Player {
-  Player { app: App.new(1), session: ui.Session.new((80, 24)) }
+  Player { app: App { ..App.new(1), dialog: none }, session: ui.Session.new((80, 24)) }
 }
 
 // Returns the text on the screen after these keys are typed.
@@ -54,7 +54,7 @@ test "x clears only the row that the cursor is on" {
 test "a window that's too small says so, and takes no key but q" {
   var player = Player.new()
   player.session.resize(each((79, 24), (80, 23)))
-  expect player.press("L").contains("at least 80 by 24") and player.app == App.new(1)
+  expect player.press("L").contains("at least 80 by 24") and player.app == Player.new().app
   _ = player.press("q")
   expect player.session.has_quit()
 }
@@ -202,4 +202,47 @@ test "edits in hindsight change the counts, but not the report" {
   }
 
   expect player.press("\rf") == inside
+}
+
+test "a sitting starts with the briefing, which fits the smallest screen and which ? brings back" {
+  var player = Player { ..Player.new(), app: App.new(1) }
+  first = player.press("")
+  expect first.contains("perhapson may exist") and first.contains("Enter go to the table")
+  expect not first.contains("…")
+  expect player.press("L\r") == screen_after("")
+  expect player.press("?") == first
+}
+
+test "the seed is only shown with the verdict" {
+  var player = Player { ..Player.new(), app: App.new(987_654) }
+  for keys in ["", "\r", "o", "y", "\r"] { expect not player.press(keys).contains("987654") }
+  expect player.press("w").contains("seed 987654")
+}
+
+test "the next hunt starts afresh, and keeps the total" {
+  var player = Player.with_box(false)
+  expect player.press("nLmoy\rn").contains("#1 perhapson")
+  expect player.press("c").contains("scored -505 · total -505")
+
+  screen = player.press(each("n", "\rn"))
+  expect screen.contains("#2") and screen.contains("31 h of computing left · total -505")
+  expect player.app.game == Game.new(2)
+}
+
+test "q quits from anywhere" {
+  var player = Player.new()
+  _ = player.press("{each("", "?", "o", "oy", "oy\r", "oy\rw", "oy\rw\r")}q")
+  expect player.session.has_quit()
+}
+
+test "no keys break the screen, at any stage or size" (choices: List<u8>, columns: u8, rows: u8) {
+  var player = Player.new()
+  _ = player.press(each("", "oy\r", "oy\rc\r"))
+  player.session.resize((70 + Int(columns) % 60, 20 + Int(rows) % 30))
+  _ = player.press("")
+  for choice in choices.first_items(15) {
+    events = player.session.active_events()
+    player.session.send_event(events[choice % events.size])
+    expect player.press("").contains("quit")
+  }
 }
