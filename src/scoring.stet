@@ -9,7 +9,7 @@ pub type Outcome = discovery | lucky_guess | retraction | ruled_out | missed
 pub const discovery_bonus = 300
 pub const retraction_cost = 500
 pub const points_per_sigma = 100
-pub const points_per_hour = 5
+pub const points_per_hour = 10
 
 // What really happened. Both significances use the true background, and not the player's forecast.
 pub data Facts {

@@ -5,7 +5,7 @@ expect score(found, :claim_it) == 820
 expect score(found, :withhold) == 0
 expect score(empty, :claim_it) == -500
 expect score(empty, :withhold) == 470
-expect score(Facts { ..found, hours_spent: 7 }, :claim_it) == 785
+expect score(Facts { ..found, hours_spent: 7 }, :claim_it) == 750
 
 test "a true claim needs three sigma to count as a discovery" {
   expect score(Facts { ..found, evidence: 30 }, :claim_it) == 600

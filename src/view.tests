@@ -170,10 +170,10 @@ test "there's no deciding until the count is done" {
 
 test "each decision gets its report" {
   (has_particle, keys, headline, score) = each(
-    (true, "c", "DISCOVERY! The perhapson is real", "Score 795"),
-    (true, "w", "SCOOPED.", "Score -5"),
-    (false, "c", "RETRACTED. There is no perhapson", "Score -505"),
-    (false, "w", "RULED OUT.", "Score 495"),
+    (true, "c", "DISCOVERY! The perhapson is real", "Score 790"),
+    (true, "w", "SCOOPED.", "Score -10"),
+    (false, "c", "RETRACTED. There is no perhapson", "Score -510"),
+    (false, "w", "RULED OUT.", "Score 490"),
   )
   var player = Player.with_box(has_particle)
   player.app.load(player.app.game.desk.hunt.par)
@@ -222,10 +222,10 @@ test "the seed is only shown with the verdict" {
 test "the next hunt starts afresh, and keeps the total" {
   var player = Player.with_box(false)
   expect player.press("nLmoy\rn").contains("#1 perhapson")
-  expect player.press("c").contains("scored -505 · total -505")
+  expect player.press("c").contains("scored -510 · total -510")
 
   screen = player.press(each("n", "\rn"))
-  expect screen.contains("#2") and screen.contains("31 h of computing left · total -505")
+  expect screen.contains("#2") and screen.contains("31 h of computing left · total -510")
   expect player.app.game == Game.new(2)
 }
 
