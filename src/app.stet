@@ -23,12 +23,14 @@ pub data App {
   uncounted: Size = 0,
 }
 
+// No hunt's seed follows from the last one's, which the player has seen.
+pub fn random_seed() -> u32 { u32(Random.below(1 << 32)) }
+
 pub fn App.new(seed: u32) -> App { App { seed, game: Game.new(seed), dialog: :briefing } }
 
 // A hunt has to be judged before the next one starts, so a bad box can't be dodged.
-pub fn App.next_hunt(edit self) {
+pub fn App.next_hunt(edit self, seed: u32) {
   :judged(_, verdict) = @game.desk.stage else return
-  seed = @seed +% 1
   self = App { seed, game: Game.new(seed), earlier: @earlier + [verdict.score] }
 }
 

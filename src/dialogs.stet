@@ -1,6 +1,6 @@
 // The dialogs that cover the table, and their keys.
 import extra/term_ui as ui
-import ./app { App }
+import ./app { App, random_seed }
 import ./briefing
 import ./paint
 import ./report
@@ -56,7 +56,7 @@ fn show_report(edit app: App) {
     :judged(opening, verdict) = app.game.desk.stage else panic("a report follows a decision")
     report.show(app.game.desk, opening, verdict)
     keys("Enter look inside the box  n next hunt  q quit")
-    if ui.is_pressed(:char('n')) { app.next_hunt() }
+    if ui.is_pressed(:char('n')) { app.next_hunt(random_seed()) }
     if ui.is_pressed(:enter) or ui.is_pressed(:escape) { app.dialog = none }
   })
 }

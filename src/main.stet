@@ -4,12 +4,12 @@ import io
 import screen_io { ScreenIo }
 import terminal
 import extra/term_ui as ui
-import ./app { App }
+import ./app { App, random_seed }
 import ./view
 
 // Hunts for a rare particle. Tune limits on practice data, then open the box once.
 data Options {
-  seed: u32?,  // play this hunt, and not a random one
+  seed: u32?,  // start with this hunt, and not a random one
 }
 
 Options is cli.Cli
@@ -33,7 +33,7 @@ fn run_on_screen(edit app: App) -> ui.Ending {
 
 fn main() -> u8 {
   options = cli.read<Options>("before-the-box") catch e { return cli.report(e) }
-  var app = App.new(options.seed else u32(Random.below(1 << 32)))
+  var app = App.new(options.seed else random_seed())
   ending = run_on_screen(edit app) catch e {
     return io.report(1, "before-the-box: can't use the terminal: {e}")
   }

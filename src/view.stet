@@ -1,7 +1,7 @@
 // What the screen shows, and what each key does.
 import extra/term_ui as ui
 import extra/tui { Frame }
-import ./app { App }
+import ./app { App, random_seed }
 import ./counts
 import ./dialogs
 import ./paint
@@ -87,7 +87,7 @@ fn judged_keys(edit app: App) {
   if is_typed('f') and app.game.desk.stage.opening() is some(opening) { app.load(opening.frozen) }
   if is_typed('p') { app.load(app.game.desk.hunt.par) }
   if is_typed('r') { app.dialog = :report }
-  if is_typed('n') { app.next_hunt() }
+  if is_typed('n') { app.next_hunt(random_seed()) }
 }
 
 fn draw(edit frame: Frame, app: App) {

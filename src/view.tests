@@ -226,7 +226,8 @@ test "the next hunt starts afresh, and keeps the total" {
 
   screen = player.press(each("n", "\rn"))
   expect screen.contains("#2") and screen.contains("31 h of computing left · total -510")
-  expect player.app.game == Game.new(2)
+  expect player.app.seed == Random.below.calls[0].result
+  expect player.app.game == Game.new(player.app.seed)
 }
 
 test "q quits from anywhere" {
