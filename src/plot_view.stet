@@ -41,7 +41,7 @@ fn draw_bars(
   bins = counts.histogram(series.sample, selection.others(measure), measure)
   tallest = bins.max() else panic("there's a bin for each reading")
   paint.right(edit frame, left - 2, top + height - 2, series.title, series.style)
-  paint.right(edit frame, left - 2, top + height - 1, "peak {series.label(tallest)}", paint.faint)
+  paint.right(edit frame, left - 2, top + height - 1, "max {series.label(tallest)}", paint.faint)
 
   limit = selection.limit(measure)
   for reading, count in bins {

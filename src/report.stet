@@ -22,7 +22,7 @@ fn story(outcome: Outcome, name: Str) -> Text {
     :discovery => "The {name} is real, and you saw it first."
     :lucky_guess => "The {name} is real, but your evidence was under 3σ."
     :ruled_out => "There is no {name}, and you weren't fooled."
-    :retraction => "There is no {name}. Your excess was all background."
+    :retraction => "There is no {name}. All that you saw was background."
     :missed => "The {name} was there, and a rival lab has found it."
   }
 }

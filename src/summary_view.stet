@@ -27,9 +27,9 @@ pub fn draw_forecast(edit frame: Frame, top: Int, forecast: Forecast) {
 pub fn draw_opening(edit frame: Frame, top: Int, forecast: Forecast, count: Size, uncounted: Size) {
   frame.put(3, top, "The box has ", paint.plain)
   frame.append("{count.with_commas()}", Style { ..paint.real, bold: true })
-  frame.append(". You forecast ", paint.plain)
+  frame.append(". Forecast: ", paint.plain)
   frame.append("{with_uncertainty(forecast)} background", paint.background)
-  frame.append(", ", paint.plain)
+  frame.append(" + ", paint.plain)
   frame.append("{forecast.signal.to_fixed(1)} signal", paint.signal)
   if uncounted > 0 {
     frame.put(3, top + 1, "Counting, with {uncounted.with_commas()} to go…", paint.real)
