@@ -36,3 +36,16 @@ test "it says so if there's no terminal" {
   Terminal.attached = false
   expect main() == 1 and Log.lines.any(line => line.contains("can't use the terminal"))
 }
+
+test "--seed chooses the first hunt" {
+  run_as_written()
+  Env.arguments = ["--seed", "987654"]
+  Stdin.after(1s, "\roy\rw")
+  Stdin.after(2s, "q")
+  expect main() == 0 and Stdout.out.contains("seed 987654")
+}
+
+test "a seed that's out of range is refused" {
+  Env.arguments = ["--seed", each("-1", "4294967296", "x")]
+  expect main() == 2
+}

@@ -1,6 +1,5 @@
-// Types into the built program, PROGRAM, on a terminal of its own, and checks what it draws.
-//
-// Keep this to starting, a key or two and quitting. Test whole screens with a ui.Session.
+// Plays a whole hunt in the built program, PROGRAM, on a terminal of its own. It buys all the
+// practice data first, so that the edits run on the largest sample there can be.
 import exec
 import net
 import settings
@@ -25,13 +24,24 @@ fn main() {
     input_permit: exec.any_input(),
   }
 
-  // To pass arguments, write "{program} ARG" in place of `program`.
   :started(child) = exec.start(program, options) else panic("it didn't start")
   terminal = Exec.stream(child, :input) else panic("it has no terminal")
   var screen = tui.Pane.new(80, 24, 0)
   wait_for(terminal, edit screen, "may exist")
-  terminal.add("\rl".bytes)
-  wait_for(terminal, edit screen, "102 GeV")
+  steps = [
+    ("\rmmmmm", "32,000"),
+    ("{"lh".repeat(50)}LLLLL\tHHHHH", "170 GeV"),
+    ("o", "Open the box?"),
+    ("y", "claim a discovery"),
+    ("w", "The verdict on seed"),
+    ("n", "#2"),
+  ]
+
+  for (keys, text) in steps {
+    terminal.add(keys.bytes)
+    wait_for(terminal, edit screen, text)
+  }
+
   terminal.add("q".bytes)
 
   // Read to the end, since it can't end while the terminal's buffer is full.
