@@ -52,7 +52,15 @@ pub type Game { pub readonly desk: Desk, box: Experiment }
   claim every method {
     if old @desk.stage is :judged(_, _) { identical(@desk.stage, old @desk.stage) }
   }
+  // Practice data is never lost or replaced.
+  claim every method { keeps_data(old @desk.practice, @desk.practice) }
   claim every method { identical(@desk.hunt, old @desk.hunt) }
+
+spec fn keeps_data(was: Practice, now: Practice) -> Bool {
+  was.hours_spent <= now.hours_spent
+    and now.signal[..was.signal.size] == was.signal
+    and now.background[..was.background.size] == was.background
+}
 
 pub fn Game.new(seed: u32) -> Game {
   var rng = random.new(seed)
@@ -78,6 +86,15 @@ pub fn Game.act(edit self, action: Action) {
       @desk.stage is :sealed
     }
   }
+
+  // Computing time is spent when the player asks and can pay, and at no other time.
+  spec price = if old @desk.stage is :sealed and action is :buy_practice {
+    (old @desk.practice).price()
+  } else {
+    none
+  }
+
+  claim @desk.practice.hours_spent == old @desk.practice.hours_spent + (price else 0)
 
   // The decision is all that can follow, so no edit can inform it.
   claim if old @desk.stage is :opened(_) {

@@ -31,6 +31,9 @@ pub fn Practice.new(theory: Theory, seed: u64) -> Practice {
 
 // The hours that it takes to double the sample, or none if there aren't that many left.
 pub fn Practice.price(self) -> Hours? {
+  spec needed = @background.size / batch_background
+  claim if needed <= budget_hours - @hours_spent { result == needed } else { result is none }
+
   batches = 1 + @hours_spent
   if @hours_spent + batches <= budget_hours { batches } else { none }
 }

@@ -51,7 +51,11 @@ pub fn Selection.new() -> Selection {
   }
 }
 
-pub fn Selection.limit(self, measure: Measure) -> Limit { @limits[Int(measure)] }
+pub fn Selection.limit(self, measure: Measure) -> Limit {
+  claim result.measure == measure and @limits.has(result)
+
+  @limits[Int(measure)]
+}
 
 // The same table, with `limit` in its measurement's row.
 pub fn Selection.replacing(self, limit: Limit) -> Selection {
