@@ -12,3 +12,16 @@
 5. I get the practice data that I pay for, I keep it, and I can't spend computing time that I don't have.
 6. Claiming a particle that isn't there always loses points, and a wrong decision never scores more than the right one.
 7. Every hunt can be won: some table is good enough to expect five sigma from the particle.
+
+## Other rules
+- Readings and limits are whole steps on a scale of 61. A reading that's right on a limit is kept, and a limit stops at its row's other end.
+- The particle exists in half of all hunts. The numbers of signal and background collisions in a box vary as Poisson counts do.
+- In each hunt the particle differs from the background in mass and three other measurements. The other two are decoys.
+- Practice starts with 50 signal and 1,000 background collisions. Doubling it costs 1, 2, 4, 8 and then 16 hours, out of 31 for each hunt.
+- If no practice background survives, the forecast supposes that half a collision did. A forecast that rests on fewer than ten gets a warning.
+- Significance is the Poisson likelihood ratio, rounded to a tenth. It leaves out the forecast's uncertainty, which is shown beside it for the player to weigh. Below zero it earns no points, and costs none.
+- A number with ~ is practice background scaled to the size of the box, and not a count.
+- The opened box shows no labels, and takes no decision until it has been counted. Which collisions were signal is revealed with the verdict.
+- The seed decides the box, so it's only shown with the verdict. Each later hunt gets a random one.
+- A hunt has to be judged before the next starts. The total lasts for one sitting, nothing is saved, and q quits without asking.
+- In a window smaller than 80 by 24, the game waits and takes no key but q.
