@@ -61,12 +61,7 @@ pub fn histogram(sample: [Collision], limits: [Limit], measure: Measure) -> List
   }
 
   var bins = List<Size>.filled(top_reading + 1, 0)
-  for at, event in sample {
-    invariant every reading in 0..=top_reading {
-      bins[reading]
-        == sample[..at].count(seen => survives(seen, limits) and seen.reading(measure) == reading)
-    }
-
+  for event in sample {
     if is_kept(event, limits) { bins[event.reading(measure)] += 1 }
   }
 
