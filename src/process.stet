@@ -34,6 +34,19 @@ fn Shape.draw(self, edit rng: Rng) -> Reading {
 // Within one process, the measurements are independent.
 pub data Process { shapes: [Shape; measure_count] }
 
+pub fn Process.new(shape: fn(Measure) -> Shape) -> Process {
+  Process {
+    shapes: [
+      shape(:mass),
+      shape(:energy),
+      shape(:angle),
+      shape(:missing),
+      shape(:tracks),
+      shape(:flight),
+    ],
+  }
+}
+
 pub fn Process.simulate(self, edit rng: Rng) -> Collision {
   var readings: [Reading; measure_count] = [0; measure_count]
   for measure in Measure.all {

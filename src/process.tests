@@ -1,7 +1,6 @@
-import arrays
 import ./counts
 
-const centered = Process { shapes: arrays.map([0; measure_count], _ => Shape.bell(30.0, 5.0)) }
+const centered = Process.new(_ => Shape.bell(30.0, 5.0))
 
 expect centered.chance([Limit { measure: :mass }]) == 1.0
 

@@ -1,6 +1,5 @@
 // An invented particle, and the ordinary collisions that it hides among. A theory says how the
 // particle would look, and not whether it exists.
-import arrays
 import random { Rng }
 import ./collision { Collision, Measure, top_reading }
 import ./process { Process, Shape }
@@ -35,12 +34,10 @@ table ordinary_bell(measure: Measure) -> (F64, F64) {
 // measurements. The last two are decoys, where any difference in a sample is an accident.
 pub fn Theory.invent(edit rng: Rng) -> Theory {
   name = rng.choice(names) else panic("there are names")
-  ordinary = Process {
-    shapes: arrays.map(Measure.all, measure => {
-      (center, width) = ordinary_bell(measure)
-      Shape.bell(center, width)
-    }),
-  }
+  ordinary = Process.new(measure => {
+    (center, width) = ordinary_bell(measure)
+    Shape.bell(center, width)
+  })
 
   var signal = ordinary, lookalike = ordinary
   signal.shapes[Int(Measure.mass)] =
