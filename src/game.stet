@@ -62,12 +62,34 @@ spec fn keeps_data(was: Practice, now: Practice) -> Bool {
     and now.background[..was.background.size] == was.background
 }
 
-pub fn Game.new(seed: u32) -> Game {
+// What a game's seed is spent on. The box's share is drawn last, so that it can't sway the others.
+data Draws { hunt: Hunt, practice_seed: u64, box_seed: u64 }
+
+fn Draws.of(seed: u32) -> Draws {
+  claim never uses Experiment.run
+  claim last random.Rng.next returned drawn and drawn == result.box_seed
+
   var rng = random.new(seed)
   hunt = Hunt.new(edit rng)
-  practice = Practice.new(hunt.theory, rng.next())
-  box = Experiment.run(hunt, rng.next())
-  Game.sealing(hunt, practice, box)
+  practice_seed = rng.next()
+  Draws { hunt, practice_seed, box_seed: rng.next() }
+}
+
+pub fn Game.new(seed: u32) -> Game {
+  // Neither the box nor its seed has a say in what the player starts with.
+  spec drawn = Draws.of(seed)
+  claim identical(result.desk, Desk {
+    hunt: drawn.hunt,
+    practice: Practice.new(drawn.hunt.theory, drawn.practice_seed),
+    selection: Selection.new(),
+    stage: :sealed,
+  })
+
+  // Nor does the practice data have a say in the box.
+  claim identical(result.box, Experiment.run(drawn.hunt, drawn.box_seed))
+
+  Draws { hunt, practice_seed, box_seed } = Draws.of(seed)
+  Game.sealing(hunt, Practice.new(hunt.theory, practice_seed), Experiment.run(hunt, box_seed))
 }
 
 pub fn Game.sealing(take hunt: Hunt, take practice: Practice, take box: Experiment) -> Game {

@@ -1,3 +1,4 @@
+import ./collision { Measure }
 import ./sigma
 
 const window = Limit { measure: :mass, low: 25, high: 35 }
@@ -11,6 +12,58 @@ fn after(actions: [Action]) -> Game {
 test "a seed always gives the same game, and another seed gives another" {
   expect Game.new(1) == Game.new(1)
   expect Game.new(1).box != Game.new(2).box
+}
+
+test "a seed that a player has noted down still gives the same hunt" {
+  game = Game.new(4_294_967_295)
+  expect game.desk.hunt.theory.name == "phantino" and game.desk.hunt.box_signal == 69
+  expect game.desk.practice.background[999].readings == [6, 4, 52, 5, 39, 2]
+  expect game.box.signal.size == 60 and game.box.background.size == 3967
+  expect game.box.recorded[0].readings == [46, 5, 42, 11, 34, 23]
+}
+
+test "the hunt, the practice data and the box take turns at the seed's numbers" (seed: u32) {
+  var rng = random.new(seed)
+  hunt = Hunt.new(edit rng)
+  practice = Practice.new(hunt.theory, rng.next())
+  box = Experiment.run(hunt, rng.next())
+  game = Game.new(seed)
+  expect game.desk.hunt == hunt and game.desk.practice == practice and game.box == box
+}
+
+// Numbers from the start of a game, from which a player might hope to guess what's in its box.
+fn clues(desk: Desk) -> List<F64> {
+  var found: List<Int> = [desk.hunt.box_signal, desk.hunt.theory.name.size]
+  for limit in desk.hunt.par.limits { found.extend([Int(limit.low), Int(limit.high)]) }
+  for sample in [desk.practice.signal, desk.practice.background] {
+    for measure in Measure.all {
+      found.push(sample[0].reading(measure))
+      found.push(sample.sum(event => Int(event.reading(measure))))
+    }
+  }
+
+  found.map(clue => F64(clue))
+}
+
+// The mean of some values, and the variance of that mean.
+fn estimate(values: [F64]) -> (F64, F64) {
+  mean = values.sum() / F64(values.size)
+  (mean, values.sum(value => (value - mean).powi(2)) / F64(values.size).powi(2))
+}
+
+test "games with the particle start like games without it, on average" {
+  var full = List<List<F64>>(), empty = List<List<F64>>()
+  for seed in 0..300 {
+    game = Game.new(u32(seed))
+    if game.box.has_particle { full.push(clues(game.desk)) } else { empty.push(clues(game.desk)) }
+  }
+
+  expect 120 <= full.size <= 180
+  for at in 0..full[0].size {
+    (full_mean, full_variance) = estimate(full.map(found => found[at]))
+    (empty_mean, empty_variance) = estimate(empty.map(found => found[at]))
+    expect (full_mean - empty_mean).abs() <= 4.0 * (full_variance + empty_variance).sqrt()
+  }
 }
 
 test "the box isn't drawn from the same random numbers as the practice data" {
