@@ -9,7 +9,6 @@ import ./sigma
 pub type Dialog = briefing | confirm_opening | report
 
 pub data App {
-  seed: u32,
   game: Game,
   // The scores of this sitting's earlier hunts.
   earlier: List<Int> = [],
@@ -26,12 +25,12 @@ pub data App {
 // No hunt's seed follows from the last one's, which the player has seen.
 pub fn random_seed() -> u32 { u32(Random.below(1 << 32)) }
 
-pub fn App.new(seed: u32) -> App { App { seed, game: Game.new(seed), dialog: :briefing } }
+pub fn App.new(take game: Game) -> App { App { game, dialog: :briefing } }
 
 // A hunt has to be judged before the next one starts, so a bad box can't be dodged.
 pub fn App.next_hunt(edit self, seed: u32) {
   :judged(_, verdict) = @game.desk.stage else return
-  self = App { seed, game: Game.new(seed), earlier: @earlier + [verdict.score] }
+  self = App { game: Game.new(seed), earlier: @earlier + [verdict.score] }
 }
 
 pub fn App.total(self) -> Int {

@@ -51,8 +51,8 @@ fn confirm_opening(edit app: App) {
 }
 
 fn show_report(edit app: App) {
-  // The seed decides what's in the box, so it isn't shown any earlier.
-  dialog("The verdict on seed {app.seed}", () => {
+  seed = app.game.revealed_seed() else panic("a report follows a decision")
+  dialog("The verdict on seed {seed}", () => {
     :judged(opening, verdict) = app.game.desk.stage else panic("a report follows a decision")
     report.show(app.game.desk, opening, verdict)
     keys("Enter look inside the box  n next hunt  q quit")

@@ -30,9 +30,10 @@ pub fn Stage.opening(self) -> Opening? {
 
 pub type Action = set(Limit) | buy_practice | open | decide(Decision)
 
-pub type Game { pub readonly desk: Desk, box: Experiment }
+// The seed is as secret as the box, which could be made again from it.
+pub type Game { pub readonly desk: Desk, box: Experiment, seed: u32 }
   // Nothing changes what's in the box.
-  claim every method { identical(@box, old @box) }
+  claim every method { identical(@box, old @box) and @seed == old @seed }
   // Opening shows that very sample.
   claim if @desk.stage is :opened(opening) { opening.recorded == @box.recorded }
   // The score comes from the box, the frozen table, the computing time and the decision alone.
@@ -87,15 +88,28 @@ pub fn Game.new(seed: u32) -> Game {
 
   // Nor does the practice data have a say in the box.
   claim identical(result.box, Experiment.run(drawn.hunt, drawn.box_seed))
+  claim result.seed == seed
 
   Draws { hunt, practice_seed, box_seed } = Draws.of(seed)
-  Game.sealing(hunt, Practice.new(hunt.theory, practice_seed), Experiment.run(hunt, box_seed))
+  Game.sealing(hunt, Practice.new(hunt.theory, practice_seed), Experiment.run(hunt, box_seed), seed)
 }
 
-pub fn Game.sealing(take hunt: Hunt, take practice: Practice, take box: Experiment) -> Game {
+pub fn Game.sealing(
+  take hunt: Hunt,
+  take practice: Practice,
+  take box: Experiment,
+  seed: u32,
+) -> Game {
   claim identical(result.desk, Desk { hunt, practice, selection: Selection.new(), stage: :sealed })
 
-  Game { desk: Desk { hunt, practice, selection: Selection.new(), stage: :sealed }, box }
+  Game { desk: Desk { hunt, practice, selection: Selection.new(), stage: :sealed }, box, seed }
+}
+
+// The seed comes out with the verdict, so that a hunt can be played again.
+pub fn Game.revealed_seed(self) -> u32? {
+  claim if @desk.stage is :judged(_, _) { result == @seed } else { result is none }
+
+  if @desk.stage is :judged(_, _) { @seed } else { none }
 }
 
 // An action that the stage doesn't allow does nothing.
@@ -140,7 +154,8 @@ pub fn Game.act(edit self, action: Action) {
   }
 }
 
-// Two games that differ only in their boxes look alike after any actions short of opening them.
+// Two games that differ only in their boxes and seeds look alike after any actions short of
+// opening.
 pub fn box_is_hidden(take a: Game, take b: Game, actions: [Action]) -> ProofOnly<Bool> {
   require a.desk.stage is :sealed, not actions.has(:open)
   proved require identical(a.desk, b.desk)

@@ -85,6 +85,11 @@ test "an open box allows no edit, purchase or second opening" {
   expect after([:open, late]) == after([:open])
 }
 
+test "the seed is kept back until the verdict" {
+  expect after([]).revealed_seed() is none and after([:open]).revealed_seed() is none
+  expect after([:open, :decide(:withhold)]).revealed_seed() == 1
+}
+
 test "there's no deciding before the box is open" {
   expect after([:decide(each(Decision.all))]) == after([])
 }

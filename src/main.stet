@@ -5,6 +5,7 @@ import screen_io { ScreenIo }
 import terminal
 import extra/term_ui as ui
 import ./app { App, random_seed }
+import ./game { Game }
 import ./view
 
 // Hunts for a rare particle. Tune limits on practice data, then open the box once.
@@ -33,7 +34,7 @@ fn run_on_screen(edit app: App) -> ui.Ending {
 
 fn main() -> u8 {
   options = cli.read<Options>("before-the-box") catch e { return cli.report(e) }
-  var app = App.new(options.seed else random_seed())
+  var app = App.new(Game.new(options.seed else random_seed()))
   ending = run_on_screen(edit app) catch e {
     return io.report(1, "before-the-box: can't use the terminal: {e}")
   }

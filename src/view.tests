@@ -13,7 +13,7 @@ const shift_left = "\x1b[1;2D"
 type Player { app: App, session: ui.Session }
 
 fn Player.new() -> Player {
-  Player { app: App { ..App.new(1), dialog: none }, session: ui.Session.new((80, 24)) }
+  Player { app: App { ..App.new(Game.new(1)), dialog: none }, session: ui.Session.new((80, 24)) }
 }
 
 // Returns the text on the screen after these keys are typed.
@@ -138,12 +138,12 @@ test "the table is frozen once the box is open" {
   expect player.press("Lxmo").contains("The table is frozen.") and player.app.game == before
 }
 
-// The same hunt and practice data as in `Player.new`, with another box.
+// The same hunt and practice data as in `Player.new`, with another box and another seed.
 fn Player.with_box(has_particle: Bool) -> Player {
-  var player = Player.new(), seed: u64 = 0
+  var player = Player.new(), seed: u32 = 0
   desk = player.app.game.desk
   while Experiment.run(desk.hunt, seed).has_particle != has_particle { seed += 1 }
-  player.app.game = Game.sealing(desk.hunt, desk.practice, Experiment.run(desk.hunt, seed))
+  player.app.game = Game.sealing(desk.hunt, desk.practice, Experiment.run(desk.hunt, seed), seed)
   player
 }
 
@@ -205,7 +205,7 @@ test "edits in hindsight change the counts, but not the report" {
 }
 
 test "a sitting starts with the briefing, which fits the smallest screen and which ? brings back" {
-  var player = Player { ..Player.new(), app: App.new(1) }
+  var player = Player { ..Player.new(), app: App.new(Game.new(1)) }
   first = player.press("")
   expect first.contains("perhapson may exist") and first.contains("Enter go to the table")
   expect not first.contains("…")
@@ -214,7 +214,7 @@ test "a sitting starts with the briefing, which fits the smallest screen and whi
 }
 
 test "the seed is only shown with the verdict" {
-  var player = Player { ..Player.new(), app: App.new(987_654) }
+  var player = Player { ..Player.new(), app: App.new(Game.new(987_654)) }
   for keys in ["", "\r", "o", "y", "\r"] { expect not player.press(keys).contains("987654") }
   expect player.press("w").contains("seed 987654")
 }
@@ -226,8 +226,8 @@ test "the next hunt starts afresh, and keeps the total" {
 
   screen = player.press(each("n", "\rn"))
   expect screen.contains("#2") and screen.contains("31 h of computing left · total -510")
-  expect player.app.seed == Random.below.calls[0].result
-  expect player.app.game == Game.new(player.app.seed)
+  seed = Random.below.calls[0].result else panic("it returned")
+  expect player.app.game == Game.new(u32(seed))
 }
 
 test "q quits from anywhere" {
