@@ -1,6 +1,5 @@
-// A Session runs the view with no terminal.
-import ./experiment { Experiment }
 import ./game { Game }
+import ./player { Player, line_with, screen_after }
 
 const up = "\x1b[A"
 const down = "\x1b[B"
@@ -9,31 +8,6 @@ const left = "\x1b[D"
 const escape = "\x1b"
 const shift_right = "\x1b[1;2C"
 const shift_left = "\x1b[1;2D"
-
-type Player { app: App, session: ui.Session }
-
-fn Player.new() -> Player {
-  Player { app: App { ..App.new(Game.new(1)), dialog: none }, session: ui.Session.new((80, 24)) }
-}
-
-// Returns the text on the screen after these keys are typed.
-fn Player.press(edit self, keys: Str) -> Text {
-  @session.send_keys(keys)
-  edit app = @app
-  @session.render((edit provider) => with ui.View = edit provider { show(edit app) }).text()
-}
-
-fn screen_after(keys: Str) -> Text {
-  var player = Player.new()
-  player.press(keys)
-}
-
-// The first line that has this text, with each run of spaces made one.
-fn line_with(screen: Str, text: Str) -> Text {
-  line = screen.lines().first_where(each_line => each_line.contains(text))
-    else panic("no line has {text} in\n{screen}")
-  line.words().list().join(" ")
-}
 
 test "arrows and letters both move the limits" {
   keys = each("{down}{right}{shift_right}\t{shift_left}{left}{left}", "jlL Hhh")
@@ -138,32 +112,6 @@ test "the table is frozen once the box is open" {
   expect player.press("Lxmo").contains("The table is frozen.") and player.app.game == before
 }
 
-// The same hunt and practice data as in `Player.new`, with another box and another seed.
-fn Player.with_box(has_particle: Bool) -> Player {
-  var player = Player.new(), seed: u32 = 0
-  desk = player.app.game.desk
-  while Experiment.run(desk.hunt, seed).has_particle != has_particle { seed += 1 }
-  player.app.game = Game.sealing(desk.hunt, desk.practice, Experiment.run(desk.hunt, seed), seed)
-  player
-}
-
-test "no screen before the opening depends on the box" (choices: List<u8>) {
-  var full = Player.with_box(true), empty = Player.with_box(false)
-  keys = [
-    "j", "k", "h", "l", "H", "L", "L", "\t", "x", "m", "o", "n", "?", "\r", "c", "w", "r", "p", "f",
-  ]
-  for choice in choices.first_items(20) {
-    key = keys[choice % keys.size]
-    expect full.press(key) == empty.press(key)
-    expect full.app.game.desk.stage is :sealed
-  }
-}
-
-test "the screen does depend on the box after it" {
-  var full = Player.with_box(true), empty = Player.with_box(false)
-  expect full.press("oy\r") != empty.press("oy\r")
-}
-
 test "there's no deciding until the count is done" {
   expect screen_after("oycw") == screen_after("oy")
 }
@@ -205,7 +153,7 @@ test "edits in hindsight change the counts, but not the report" {
 }
 
 test "a sitting starts with the briefing, which fits the smallest screen and which ? brings back" {
-  var player = Player { ..Player.new(), app: App.new(Game.new(1)) }
+  var player = Player.at_briefing(Game.new(1))
   first = player.press("")
   expect first.contains("perhapson may exist") and first.contains("Enter go to the table")
   expect not first.contains("…")
@@ -214,7 +162,7 @@ test "a sitting starts with the briefing, which fits the smallest screen and whi
 }
 
 test "the seed is only shown with the verdict" {
-  var player = Player { ..Player.new(), app: App.new(Game.new(987_654)) }
+  var player = Player.at_briefing(Game.new(987_654))
   for keys in ["", "\r", "o", "y", "\r"] { expect not player.press(keys).contains("987654") }
   expect player.press("w").contains("seed 987654")
 }

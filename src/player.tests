@@ -1,0 +1,65 @@
+// Helpers for the tests that play through the interface. A Session runs the view with no terminal.
+import extra/term_ui as ui
+import extra/tui { Frame }
+import ./app { App }
+import ./experiment { Experiment }
+import ./game { Game }
+import ./view
+
+pub data Player { app: App, session: ui.Session }
+
+pub fn Player.at_briefing(take game: Game) -> Player {
+  Player { app: App.new(game), session: ui.Session.new((80, 24)) }
+}
+
+pub fn Player.at_table(take game: Game) -> Player {
+  var player = Player.at_briefing(game)
+  player.app.dialog = none
+  player
+}
+
+pub fn Player.new() -> Player { Player.at_table(Game.new(1)) }
+
+// The same hunt and practice data as in `Player.new`, with another box and another seed.
+pub fn Player.with_box(has_particle: Bool) -> Player {
+  desk = Game.new(1).desk
+  var seed: u32 = 0
+  while Experiment.run(desk.hunt, seed).has_particle != has_particle { seed += 1 }
+
+  // The game's seed also makes a box like this one, in case anything starts a twin from it.
+  var game_seed: u32 = 2
+  while has_particle_from(game_seed) != has_particle { game_seed += 1 }
+  Player.at_table(
+    Game.sealing(desk.hunt, desk.practice, Experiment.run(desk.hunt, seed), game_seed)
+  )
+}
+
+fn has_particle_from(seed: u32) -> Bool {
+  var game = Game.new(seed)
+  game.act(:open)
+  game.act(:decide(:withhold))
+  game.desk.stage is :judged(_, verdict) and verdict.truth.has_particle
+}
+
+pub fn Player.frame(edit self) -> Frame {
+  edit app = @app
+  @session.render((edit provider) => with ui.View = edit provider { view.show(edit app) })
+}
+
+// Returns the text on the screen after these keys are typed.
+pub fn Player.press(edit self, keys: Str) -> Text {
+  @session.send_keys(keys)
+  @frame().text()
+}
+
+pub fn screen_after(keys: Str) -> Text {
+  var player = Player.new()
+  player.press(keys)
+}
+
+// The first line that has this text, with each run of spaces made one.
+pub fn line_with(screen: Str, text: Str) -> Text {
+  line = screen.lines().first_where(each_line => each_line.contains(text))
+    else panic("no line has {text} in\n{screen}")
+  line.words().list().join(" ")
+}

@@ -1,0 +1,75 @@
+// Plays the same keys in two worlds that differ in their boxes and seeds, to see if anything leaks.
+import extra/tui { Event }
+import ./player { Player }
+
+type Worlds { full: Player, empty: Player }
+
+fn Worlds.new() -> Worlds {
+  Worlds { full: Player.with_box(true), empty: Player.with_box(false) }
+}
+
+// This compares colors as well as text, and the keys and timers that each screen waits for.
+fn Worlds.expect_alike(edit self) {
+  expect @full.frame().runs() == @empty.frame().runs()
+  expect @full.session.active_events() == @empty.session.active_events()
+  expect @full.session.next_timeout() == @empty.session.next_timeout()
+  expect @full.app.game.desk.stage is :sealed
+}
+
+fn Worlds.press(edit self, keys: Str) {
+  @full.session.send_keys(keys)
+  @empty.session.send_keys(keys)
+  @expect_alike()
+}
+
+fn Worlds.send(edit self, event: Event) {
+  @full.session.send_event(event)
+  @empty.session.send_event(event)
+  @expect_alike()
+}
+
+// The keys that the screen listens for, so that one that's added later is tried too.
+fn Worlds.keys_short_of_opening(self) -> List<Event> {
+  is_confirming = @full.app.dialog == :confirm_opening
+  @full.session.active_events().filter(event => match event {
+    :key(:char('q'), :plain) | :key(:char('c' | 'z'), :ctrl) => false
+    :key(:char('y'), :plain) => not is_confirming
+    else => true
+  })
+}
+
+test "no screen before the opening depends on the box" (choices: List<u8>, rows: u8) {
+  var worlds = Worlds.new()
+  worlds.full.session.resize((80, 24 + Int(rows) % 16))
+  worlds.empty.session.resize((80, 24 + Int(rows) % 16))
+  worlds.expect_alike()
+  for choice in choices.first_items(20) {
+    events = worlds.keys_short_of_opening()
+    worlds.send(events[choice % events.size])
+  }
+}
+
+test "no one key gives the box away, on the table or in a dialog" {
+  var start = Worlds.new()
+  start.press(each("", "LLL\tHHjL", "LLLm", "{"L".repeat(12)}j{"L".repeat(12)}", "?", "Lo"))
+  for event in start.keys_short_of_opening() {
+    var worlds = copy start
+    worlds.send(event)
+  }
+}
+
+test "the keys of the later stages give nothing away, and nor does waiting or spending every hour" {
+  var worlds = Worlds.new()
+  for keys in ["c", "w", "r", "p", "f", "n", "y", "\r", "mmmmm", "m", "x", "o", "n"] {
+    worlds.press(keys)
+  }
+
+  worlds.full.session.advance(1h)
+  worlds.empty.session.advance(1h)
+  worlds.expect_alike()
+}
+
+test "the screen does depend on the box once it's open" {
+  var worlds = Worlds.new()
+  expect worlds.full.press("oy\r") != worlds.empty.press("oy\r")
+}
