@@ -8,32 +8,56 @@ import ./sigma
 
 pub type Dialog = briefing | confirm_opening | report
 
-pub data App {
-  game: Game,
+pub type App {
+  pub readonly game: Game,
   // The scores of this sitting's earlier hunts.
-  earlier: List<Int> = [],
+  pub readonly earlier: List<Int> = [],
   // The cursor is on one end of one row.
-  measure: Measure = :mass,
-  side: Side = :lower,
+  pub readonly measure: Measure = :mass,
+  pub readonly side: Side = :lower,
   // What came of the last thing that the player did, until they next edit the table.
-  notice: Text = "",
-  dialog: Dialog? = none,
+  pub readonly notice: Text = "",
+  pub dialog: Dialog? = none,
   // For suspense, an opened box is counted a little at a time. This many collisions are left.
-  uncounted: Size = 0,
+  pub readonly uncounted: Size = 0,
+}
+  // Until the next hunt, the interface stays with one game, and can't rewind it or draw it again.
+  claim every method except [next_hunt] { game.follows(old @game, @game) }
+  claim every method except [next_hunt] { @earlier == old @earlier }
+
+// The score of every hunt that's been judged in this sitting.
+spec fn scores(app: App) -> [Int] {
+  app.earlier + if app.game.desk.stage is :judged(_, verdict) { [verdict.score] } else { [] }
 }
 
 // No hunt's seed follows from the last one's, which the player has seen.
 pub fn random_seed() -> u32 { u32(Random.below(1 << 32)) }
 
-pub fn App.new(take game: Game) -> App { App { game, dialog: :briefing } }
+pub fn App.new(take first: Game) -> App {
+  claim identical(result, App { game: first, dialog: :briefing })
+
+  App { game: first, dialog: :briefing }
+}
 
 // A hunt has to be judged before the next one starts, so a bad box can't be dodged.
 pub fn App.next_hunt(edit self, seed: u32) {
+  // No score is lost or counted twice.
+  claim scores(self) == scores(old self)
+
+  // Nothing else is carried over, and nothing is taken from the seed but the new game.
+  claim if old @game.desk.stage is :judged(_, _) {
+    identical(self, App { game: Game.new(seed), earlier: @earlier })
+  } else {
+    identical(self, old self)
+  }
+
   :judged(_, verdict) = @game.desk.stage else return
   self = App { game: Game.new(seed), earlier: @earlier + [verdict.score] }
 }
 
 pub fn App.total(self) -> Int {
+  claim result == scores(self).sum()
+
   @earlier.sum() + if @game.desk.stage is :judged(_, verdict) { verdict.score } else { 0 }
 }
 

@@ -57,6 +57,21 @@ pub type Game { pub readonly desk: Desk, box: Experiment, seed: u32 }
   claim every method { keeps_data(old @desk.practice, @desk.practice) }
   claim every method { identical(@desk.hunt, old @desk.hunt) }
 
+// Whether `now` is the game `was`, at the same point or a later one.
+pub spec fn follows(was: Game, now: Game) -> Bool {
+  identical(now.box, was.box)
+    and now.seed == was.seed
+    and identical(now.desk.hunt, was.desk.hunt)
+    and keeps_data(was.desk.practice, now.desk.practice)
+    and match was.desk.stage {
+      :sealed => true
+      :opened(opening) =>
+        now.desk.stage.opening() == opening and identical(now.desk.practice, was.desk.practice)
+      :judged(_, _) => identical(now.desk.stage, was.desk.stage)
+        and identical(now.desk.practice, was.desk.practice)
+    }
+}
+
 spec fn keeps_data(was: Practice, now: Practice) -> Bool {
   was.hours_spent <= now.hours_spent
     and now.signal[..was.signal.size] == was.signal

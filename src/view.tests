@@ -178,6 +178,20 @@ test "the next hunt starts afresh, and keeps the total" {
   expect player.app.game == Game.new(u32(seed))
 }
 
+test "the total adds up every hunt of a long sitting" {
+  var player = Player.new(), total = 0
+  for hunt in 1..=8 {
+    Random.below.answer_next(hunt)
+    report = player.press("{"m".repeat(hunt % 3)}oy\r{if hunt % 2 == 0 { "c" } else { "w" }}")
+    score = line_with(report, "Score").words().filter_map(word => word.to_int())[0]
+    total += score
+    expect line_with(report, "BEFORE").ends_with("scored {score} · total {total}")
+
+    header = line_with(player.press("n"), "BEFORE")
+    expect header.contains("#{hunt + 1} ") and header.ends_with("left · total {total}")
+  }
+}
+
 test "q quits from anywhere" {
   var player = Player.new()
   _ = player.press("{each("", "?", "o", "oy", "oy\r", "oy\rw", "oy\rw\r")}q")
