@@ -77,12 +77,16 @@ pub fn App.move_limit(edit self, steps: i8) {
 pub fn App.clear_row(edit self) { @set_limit(Limit { measure: @measure }) }
 
 fn App.set_limit(edit self, limit: Limit) {
+  claim before Game.act(_, action) { action == :set(limit) }
+
   @game.act(:set(limit))
   @notice = if @game.desk.stage is :opened(_) { "The table is frozen." } else { "" }
 }
 
 // The table hasn't been tuned on the new half of the data, so that half is a fair test of it.
 pub fn App.buy_practice(edit self) {
+  claim before Game.act(_, action) { action is :buy_practice }
+
   if @game.desk.practice.price() is none {
     @notice = "There's no computing time left."
     return
@@ -104,6 +108,9 @@ pub fn App.buy_practice(edit self) {
 }
 
 pub fn App.open_box(edit self) {
+  claim before Game.act(_, action) { action is :open }
+  claim @game.desk.stage is :opened(_)
+
   @game.act(:open)
   :opened(opening) = @game.desk.stage else panic("a sealed box always opens")
   @uncounted = opening.recorded.size
@@ -114,6 +121,11 @@ pub fn App.open_box(edit self) {
 pub fn App.count_more(edit self, collisions: Size) { @uncounted -= min(@uncounted, collisions) }
 
 pub fn App.decide(edit self, decision: Decision) {
+  claim before Game.act(_, action) { action == :decide(decision) }
+  claim if old @game.desk.stage is :opened(_) {
+    @game.desk.stage is :judged(_, verdict) and verdict.decision == decision
+  }
+
   @game.act(:decide(decision))
   @dialog = :report
   @notice.clear()

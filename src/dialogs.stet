@@ -40,6 +40,8 @@ fn show_briefing(edit app: App) {
 }
 
 fn confirm_opening(edit app: App) {
+  claim before App.open_box(_) { last ui.is_pressed(:char('y')) returned true }
+
   dialog("Open the box?", () => {
     ui.text(
       "Your table promises {sigma.label(app.game.desk.forecast().promise())}. Opening the box freezes it, and there's no second try."

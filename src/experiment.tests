@@ -1,3 +1,8 @@
+// A box with no particle, whose background happens to be the very collisions that this one has.
+pub fn lookalike_of(box: Experiment) -> Experiment {
+  Experiment { has_particle: false, signal: [], background: box.recorded, recorded: box.recorded }
+}
+
 test "a Poisson count has its mean for a variance" {
   var rng = random.new(1)
   draws = List.filled_by(4000, _ => F64(poisson(50, edit rng)))

@@ -185,3 +185,21 @@ pub fn box_is_hidden(take a: Game, take b: Game, actions: [Action]) -> ProofOnly
 
   proof_only(identical(a.desk, b.desk))
 }
+
+// Opening shows the collisions and no more. Which of them are signal, and whether the particle
+// exists, make no difference to anything short of the decision.
+pub fn truth_is_hidden(take a: Game, take b: Game, actions: [Action]) -> ProofOnly<Bool> {
+  require a.desk.stage is not :judged(_, _), not actions.any(action => action is :decide(_))
+  proved require identical(a.desk, b.desk) and a.box.recorded == b.box.recorded
+  claim result
+
+  for action in actions {
+    invariant identical(a.desk, b.desk) and a.desk.stage is not :judged(_, _)
+    invariant a.box.recorded == b.box.recorded
+
+    a.act(action)
+    b.act(action)
+  }
+
+  proof_only(identical(a.desk, b.desk))
+}

@@ -1,5 +1,7 @@
 // Plays the same keys in two worlds that differ in their boxes and seeds, to see if anything leaks.
 import extra/tui { Event }
+import ./experiment { Experiment }
+import ./game { Game }
 import ./player { Player }
 
 type Worlds { full: Player, empty: Player }
@@ -13,7 +15,7 @@ fn Worlds.expect_alike(edit self) {
   expect @full.frame().runs() == @empty.frame().runs()
   expect @full.session.active_events() == @empty.session.active_events()
   expect @full.session.next_timeout() == @empty.session.next_timeout()
-  expect @full.app.game.desk.stage is :sealed
+  expect @full.app.game.desk.stage is not :judged(_, _)
 }
 
 fn Worlds.press(edit self, keys: Str) {
@@ -25,6 +27,12 @@ fn Worlds.press(edit self, keys: Str) {
 fn Worlds.send(edit self, event: Event) {
   @full.session.send_event(event)
   @empty.session.send_event(event)
+  @expect_alike()
+}
+
+fn Worlds.wait(edit self, time: Duration) {
+  @full.session.advance(time)
+  @empty.session.advance(time)
   @expect_alike()
 }
 
@@ -46,6 +54,7 @@ test "no screen before the opening depends on the box" (choices: List<u8>, rows:
   for choice in choices.first_items(20) {
     events = worlds.keys_short_of_opening()
     worlds.send(events[choice % events.size])
+    expect worlds.full.app.game.desk.stage is :sealed
   }
 }
 
@@ -55,6 +64,7 @@ test "no one key gives the box away, on the table or in a dialog" {
   for event in start.keys_short_of_opening() {
     var worlds = copy start
     worlds.send(event)
+    expect worlds.full.app.game.desk.stage is :sealed
   }
 }
 
@@ -64,12 +74,29 @@ test "the keys of the later stages give nothing away, and nor does waiting or sp
     worlds.press(keys)
   }
 
-  worlds.full.session.advance(1h)
-  worlds.empty.session.advance(1h)
-  worlds.expect_alike()
+  worlds.wait(1h)
+  expect worlds.full.app.game.desk.stage is :sealed
 }
 
 test "the screen does depend on the box once it's open" {
   var worlds = Worlds.new()
   expect worlds.full.press("oy\r") != worlds.empty.press("oy\r")
+}
+
+test "an open box doesn't show which collisions are signal until the decision" {
+  desk = Game.new(1).desk
+  box = List
+      .filled_by(8, seed => Experiment.run(desk.hunt, u64(seed)))
+      .first_where(drawn => drawn.has_particle)
+    else panic("half of all boxes have it")
+  var worlds = Worlds {
+    full: Player.at_table(Game.sealing(desk.hunt, desk.practice, box, 1)),
+    empty: Player.at_table(Game.sealing(desk.hunt, desk.practice, experiment.lookalike_of(box), 2)),
+  }
+
+  worlds.press("LLLoy")
+  worlds.wait(1s)
+  for keys in ["c", "\r", "j", "x", "L", "m", "r", "p", "f", "n", "?", "\r"] { worlds.press(keys) }
+  expect worlds.full.press("w").contains("SCOOPED")
+    and worlds.empty.press("w").contains("RULED OUT")
 }

@@ -74,6 +74,11 @@ fn sealed_keys(edit app: App) {
 }
 
 fn opened_keys(edit app: App) {
+  claim before App.decide(deciding, decision) {
+    deciding.uncounted == 0
+      and last is_typed(if decision is :claim_it { 'c' } else { 'w' }) returned true
+  }
+
   if app.uncounted > 0 {
     if ui.every("count", counting_beat) { app.count_more(counted_per_beat) }
     if ui.is_pressed(:enter) { app.count_more(app.uncounted) }
