@@ -4,7 +4,7 @@ import ./forecast
 import ./game { Game }
 import ./scoring { Decision }
 import ./selection { Limit, Selection, Side }
-import ./sigma
+import ./sigma { Tenths }
 
 pub type Dialog = briefing | confirm_opening | report
 
@@ -87,6 +87,15 @@ fn App.set_limit(edit self, limit: Limit) {
 pub fn App.buy_practice(edit self) {
   claim before Game.act(_, action) { action is :buy_practice }
 
+  // The notice sets the old forecast beside one from just the collisions that were added.
+  spec was = old @game.desk
+  claim if was.stage is :sealed and was.practice.price() is not none {
+    added_signal = @game.desk.practice.signal[was.practice.signal.size..]
+    added_background = @game.desk.practice.background[was.practice.background.size..]
+    tested = forecast.of(was.hunt, added_signal, added_background, was.selection)
+    @notice == test_result(was.forecast().promise(), tested.promise())
+  }
+
   if @game.desk.practice.price() is none {
     @notice = "There's no computing time left."
     return
@@ -103,8 +112,12 @@ pub fn App.buy_practice(edit self) {
     desk.practice.background[background..],
     desk.selection,
   )
-  @notice = "Your table promised {sigma.label(promised)}. "
-    + "On the fresh data alone, it gives {sigma.label(fresh.promise())}."
+  @notice = test_result(promised, fresh.promise())
+}
+
+fn test_result(promised: Tenths, fresh: Tenths) -> Text {
+  "Your table promised {sigma.label(promised)}. "
+    + "On the fresh data alone, it gives {sigma.label(fresh)}."
 }
 
 pub fn App.open_box(edit self) {

@@ -1,0 +1,45 @@
+// A slow and plain account of the numbers that the player is shown, written from the rules alone.
+// It shares no arithmetic with the game, so that one slip can't change both.
+import ./collision { Collision }
+import ./selection { Limit }
+
+pub fn passing(sample: [Collision], limits: [Limit]) -> Int {
+  sample.count(
+    event => limits.all(limit => limit.low <= event.readings[Int(limit.measure)] <= limit.high)
+  )
+}
+
+// The Poisson likelihood ratio, in standard deviations.
+pub fn significance(count: F64, background: F64) -> F64 {
+  log_ratio = background
+    - count
+    + if count > 0.0 { count * (count.ln() - background.ln()) } else { 0.0 }
+  (2.0 * log_ratio).abs().sqrt() * if count < background { -1.0 } else { 1.0 }
+}
+
+pub fn tenths(count: F64, background: F64) -> Int {
+  (10.0 * significance(count, background)).round().to_int() else panic("it's finite")
+}
+
+pub fn sigmas(count: F64, background: F64) -> Text {
+  "{(F64(tenths(count, background)) / 10.0).to_fixed(1)}σ"
+}
+
+// What a practice sample says will pass in a box that has `box_signal` of the particle.
+pub data Expected { signal: F64, background: F64, uncertainty: F64 }
+
+pub fn expected(
+  box_signal: Int,
+  signal: [Collision],
+  background: [Collision],
+  limits: [Limit],
+) -> Expected {
+  left = F64(passing(background, limits))
+  Expected {
+    signal: F64(box_signal * passing(signal, limits)) / F64(signal.size),
+    background: 4000.0 * max(left, 0.5) / F64(background.size),
+    uncertainty: 4000.0 * max(left, 1.0).sqrt() / F64(background.size),
+  }
+}
+
+pub fn Expected.promise(self) -> Text { sigmas(@signal + @background, @background) }
