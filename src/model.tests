@@ -1,6 +1,7 @@
 // A slow and plain account of the numbers that the player is shown, written from the rules alone.
-// It shares no arithmetic with the game, so that one slip can't change both.
+// It does its own counting and arithmetic, so that one slip can't change both.
 import ./collision { Collision }
+import ./hunt { Hunt }
 import ./selection { Limit }
 
 pub fn passing(sample: [Collision], limits: [Limit]) -> Int {
@@ -25,9 +26,10 @@ pub fn sigmas(count: F64, background: F64) -> Text {
   "{(F64(tenths(count, background)) / 10.0).to_fixed(1)}σ"
 }
 
-// What a practice sample says will pass in a box that has `box_signal` of the particle.
-pub data Expected { signal: F64, background: F64, uncertainty: F64 }
+// How many collisions will pass in a box that has the particle.
+pub data Expected { signal: F64, background: F64, uncertainty: F64 = 0.0 }
 
+// As a practice sample has it.
 pub fn expected(
   box_signal: Int,
   signal: [Collision],
@@ -39,6 +41,14 @@ pub fn expected(
     signal: F64(box_signal * passing(signal, limits)) / F64(signal.size),
     background: 4000.0 * max(left, 0.5) / F64(background.size),
     uncertainty: 4000.0 * max(left, 1.0).sqrt() / F64(background.size),
+  }
+}
+
+// As the true odds have it. Those come from the game, whose own tests set them beside simulations.
+pub fn truly_expected(hunt: Hunt, limits: [Limit]) -> Expected {
+  Expected {
+    signal: F64(hunt.box_signal) * hunt.theory.signal.chance(limits),
+    background: 4000.0 * hunt.theory.background_chance(limits),
   }
 }
 
