@@ -1,9 +1,11 @@
 // Checks the numbers on each screen against the plain model.
+import ./app { App }
+import ./collision { Collision, Measure }
 import ./experiment { Experiment }
 import ./game { Desk, Game }
 import ./model
 import ./player { Player, line_with }
-import ./selection { Limit }
+import ./selection { Limit, Selection }
 
 // A player who has loaded the par table, which is tight enough for samples to disagree about it.
 fn tuned(seed: u32) -> Player {
@@ -101,4 +103,117 @@ test "the report is true of any hunt" (seed: u32, limit: Limit, is_claimed: Bool
   var player = tuned(seed)
   player.app.load(player.app.game.desk.selection.replacing(limit))
   expect_true_report(player, doublings: 1, is_claimed)
+}
+
+// A sample, and how the screen should write a count from it.
+data Column { title: Text, sample: List<Collision>, scale: F64? = none }
+
+fn Column.label(self, count: Int) -> Text {
+  scale = @scale else return count.with_commas()
+  "~{((F64(count) * scale).round().to_int() else panic("it's finite")).with_commas()}"
+}
+
+fn Column.passing(self, limits: [Limit]) -> Text { @label(model.passing(@sample, limits)) }
+
+fn sorted_columns(signal: [Collision], background: [Collision]) -> (Column, Column) {
+  (Column { title: "signal", sample: signal }, Column { title: "backgr.", sample: background })
+}
+
+fn expect_samples(screen: Str, app: App, columns: (Column, Column)) {
+  (first, second) = columns
+  limits = app.game.desk.selection.limits
+  expect line_with(screen, " from ")
+    == "from to {first.title} {second.title} {first.title} {second.title}"
+  for limit in limits {
+    measure = limit.measure
+    others = limits.filter(other => other != limit)
+    expect line_with(screen, measure.title).trim_prefix("▸ ")
+      == "{measure.title} {measure.label(limit.low)} {measure.label(limit.high)} "
+        + "{first.passing([limit])} {second.passing([limit])} {first.passing(others)} {second.passing(others)}"
+  }
+
+  expect line_with(screen, "Pass every row")
+    == "Pass every row {first.passing(limits)} {second.passing(limits)}"
+
+  // On 24 rows, these are the lines that the two plots have.
+  expect_plot(screen.lines()[13..16], app, first)
+  expect_plot(screen.lines()[16..20], app, second)
+}
+
+fn expect_plot(lines: [Str], app: App, column: Column) {
+  others = app.game.desk.selection.limits.filter(limit => limit.measure != app.measure)
+  var bins = List.filled(61, 0)
+  for event in column.sample {
+    bins[event.readings[Int(app.measure)]] += model.passing([event], others)
+  }
+
+  tallest = bins.max() else panic("there are bins")
+  expect lines[lines.size - 1].first_bytes(13).trim() == "max {column.label(tallest)}"
+
+  blocks = " ▁▂▃▄▅▆▇█".char_list()
+  rows = lines.map(line => line.pad_end(80).char_list())
+  for reading, count in bins {
+    eighths = rows.sum(row => blocks.find(row[14 + reading]) else panic("it isn't part of a bar"))
+    expect eighths == (count * (8 * lines.size - 4)).ceil_div(max(tallest, 5))
+  }
+}
+
+// Checks the table, the plots and the summary, sealed, open and judged.
+fn expect_true_screens(take player: Player) {
+  Desk { hunt, practice, selection, .. } = copy player.app.game.desk
+  told = model.expected(hunt.box_signal, practice.signal, practice.background, selection.limits)
+  signal = "{told.signal.to_fixed(1)} signal"
+  background = "{told.background.to_fixed(1)} ± {told.uncertainty.to_fixed(1)} background"
+  support = model.passing(practice.background, selection.limits)
+
+  tuning = player.press("")
+  expect_samples(tuning, player.app, sorted_columns(practice.signal, practice.background))
+  expect line_with(tuning, "Forecast") == "Forecast for the box: {signal} over {background}"
+  expect line_with(tuning, "σ").starts_with("{told.promise()} ")
+  expect tuning.contains("rests on {support} practice") == (support < 10)
+  expect player.press("o").contains("Your table promises {told.promise()}.")
+
+  opened = player.press("y\r")
+  :opened(opening) = player.app.game.desk.stage else panic("it's open")
+  count = model.passing(opening.recorded, selection.limits)
+  expect_samples(
+    opened,
+    player.app,
+    (
+      Column { title: "real", sample: opening.recorded },
+      Column {
+        title: "backgr.",
+        sample: practice.background,
+        scale: 4000.0 / F64(practice.background.size),
+      },
+    ),
+  )
+  expect line_with(opened, "Forecast")
+    == "The box has {count.with_commas()}. Forecast: {background} + {signal}"
+  expect line_with(opened, "σ").starts_with("{model.sigmas(F64(count), told.background)} ")
+
+  hindsight = player.press("w\rL")
+  :judged(_, verdict) = player.app.game.desk.stage else panic("it's judged")
+  expect_samples(
+    hindsight,
+    player.app,
+    sorted_columns(verdict.truth.signal, verdict.truth.background),
+  )
+  reach = model.truly_expected(hunt, player.app.game.desk.selection.limits).promise()
+  expect line_with(hindsight, "σ").starts_with("{reach} ")
+}
+
+test "every count and bar is true at each stage, whichever row is picked" {
+  var player = Player.with_box(true)
+  player.app.load(player.app.game.desk.hunt.par)
+  row = each(0..6)
+  _ = player.press("{"m".repeat(row % 4)}{"j".repeat(row)}l")
+  expect_true_screens(player)
+}
+
+test "every count and bar is true of any hunt" (seed: u32, a: Limit, b: Limit, row: Measure) {
+  var player = Player.at_table(Game.new(seed))
+  _ = player.press("j".repeat(Int(row)))
+  player.app.load(Selection.new().replacing(a).replacing(b))
+  expect_true_screens(player)
 }
