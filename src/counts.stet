@@ -57,7 +57,7 @@ pub fn histogram(sample: [Collision], limits: [Limit], measure: Measure) -> List
   claim result.size == top_reading + 1
   claim every reading in 0..=top_reading {
     result[reading]
-      == sample.count(event => survives(event, limits) and event.reading(measure) == reading)
+      == sample.count(event => survives(event, limits) and event.readings[Int(measure)] == reading)
   }
 
   var bins = List<Size>.filled(top_reading + 1, 0)

@@ -22,6 +22,9 @@ pub type Stage = sealed | opened(Opening) | judged(Opening, Verdict)
 pub data Opening { frozen: Selection, recorded: List<Collision> }
 
 pub fn Stage.opening(self) -> Opening? {
+  claim (result is none) == (self is :sealed)
+  claim if self is :opened(opening) | :judged(opening, _) { result == opening }
+
   match self {
     :sealed => none
     :opened(opening) | :judged(opening, _) => opening
@@ -137,6 +140,14 @@ pub fn Game.act(edit self, action: Action) {
       @desk.stage is :sealed
     }
   }
+
+  // Any table can be set, a row at a time, and nothing else changes it.
+  claim @desk.selection
+    == if action is :set(limit) and old @desk.stage is not :opened(_) {
+      (old @desk.selection).replacing(limit)
+    } else {
+      old @desk.selection
+    }
 
   // Computing time is spent when the player asks and can pay, and at no other time.
   spec price = if old @desk.stage is :sealed and action is :buy_practice {

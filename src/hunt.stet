@@ -35,6 +35,9 @@ pub fn Hunt.true_background(self, selection: Selection) -> F64 {
 
 // The significance that a table really gives in a typical box that has the particle.
 pub fn Hunt.reach(self, selection: Selection) -> Tenths {
+  // The reach that's shown and scored is the one by which every hunt can be won.
+  claim if selection == @par { result >= 50 }
+
   reach_of(@theory, @box_signal, selection)
 }
 

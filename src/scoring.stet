@@ -48,6 +48,14 @@ pub fn score(facts: Facts, decision: Decision) -> Int {
   // Claiming a particle that isn't there always loses points.
   claim if decision is :claim_it and not facts.has_particle { result < 0 }
 
+  // The points are those in README.md's table. A tenth of a sigma is worth ten.
+  claim result + 10 * facts.hours_spent == match (decision, facts.has_particle) {
+    (:claim_it, true) => 10 * max(facts.evidence, 0) + if facts.evidence >= 30 { 300 } else { 0 }
+    (:claim_it, false) => -500
+    (:withhold, true) => 0
+    (:withhold, false) => 10 * max(facts.reach, 0)
+  }
+
   award(facts, decision) - points_per_hour * facts.hours_spent
 }
 

@@ -39,6 +39,8 @@ pub type Selection { pub readonly limits: [Limit; measure_count] }
 
 // A table that lets everything through.
 pub fn Selection.new() -> Selection {
+  claim every limit in result.limits { limit.low == 0 and limit.high == top_reading }
+
   Selection {
     limits: [
       Limit { measure: :mass },

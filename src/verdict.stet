@@ -20,6 +20,11 @@ pub fn judge(
   claim result.facts.has_particle == box.has_particle and result.facts.hours_spent == hours_spent
   claim result.score == scoring.score(result.facts, decision)
 
+  // Both significances are the frozen table's, against the true background.
+  claim result.facts.evidence
+    == sigma.of(F64(counts.survivors(box.recorded, frozen.limits)), hunt.true_background(frozen))
+  claim result.facts.reach == hunt.reach(frozen)
+
   passed = counts.survivors(box.recorded, frozen.limits)
   facts = Facts {
     has_particle: box.has_particle,
