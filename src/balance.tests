@@ -84,3 +84,17 @@ test "guessing without tuning earns next to nothing" {
 
   expect scores.sum() / hunts < 100
 }
+
+test "the par table really finds five sigma in boxes that have the particle, and none in the rest" {
+  results = List.filled_by(200, seed => {
+    var game = Game.new(u32(seed))
+    for limit in copy game.desk.hunt.par.limits { game.act(:set(limit)) }
+    game.act(:open)
+    decide(edit game, :claim_it).facts
+  })
+
+  // One box's evidence varies by a little over a sigma, so the mean of a hundred is this close.
+  (has_particle, expected) = each((true, 50), (false, 0))
+  alike = results.filter(facts => facts.has_particle == has_particle)
+  expect (alike.sum(facts => Int(facts.evidence)) / alike.size - expected).abs() <= 5
+}

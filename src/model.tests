@@ -53,3 +53,6 @@ pub fn truly_expected(hunt: Hunt, limits: [Limit]) -> Expected {
 }
 
 pub fn Expected.promise(self) -> Text { sigmas(@signal + @background, @background) }
+
+// Whether a total of Poisson counts is within four standard deviations of its mean.
+pub fn is_near(total: Int, mean: F64) -> Bool { (F64(total) - mean).abs() < 4.0 * mean.sqrt() }
