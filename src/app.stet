@@ -24,6 +24,9 @@ pub type App {
   // Until the next hunt, the interface stays with one game, and can't rewind it or draw it again.
   claim every method except [next_hunt] { game.follows(old @game, @game) }
   claim every method except [next_hunt] { @earlier == old @earlier }
+  claim every method except [next_hunt, buy_practice] {
+    identical(@game.desk.practice, old @game.desk.practice)
+  }
 
 // The score of every hunt that's been judged in this sitting.
 spec fn scores(app: App) -> [Int] {
@@ -86,6 +89,7 @@ fn App.set_limit(edit self, limit: Limit) {
 // The table hasn't been tuned on the new half of the data, so that half is a fair test of it.
 pub fn App.buy_practice(edit self) {
   claim before Game.act(_, action) { action is :buy_practice }
+  claim Game.act.calls.size <= 1
 
   // The notice sets the old forecast beside one from just the collisions that were added.
   spec was = old @game.desk

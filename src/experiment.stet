@@ -15,6 +15,9 @@ pub type Experiment {
 
 // The particle exists in half of all hunts.
 pub fn Experiment.run(hunt: Hunt, seed: u64) -> Experiment {
+  // Nothing about the hunt, such as how common its particle would be, hints at whether it exists.
+  claim result.has_particle == is_heads(seed)
+
   var rng = random.new(seed)
   has_particle = rng.chance(0.5)
   signal_size = if has_particle { poisson(hunt.box_signal, edit rng) } else { 0 }
@@ -27,6 +30,12 @@ pub fn Experiment.run(hunt: Hunt, seed: u64) -> Experiment {
   var recorded = signal + background
   rng.shuffle(edit recorded)
   Experiment { has_particle, signal, background, recorded }
+}
+
+// Whether a seed's first toss of a fair coin comes up heads. Only the claim above uses this.
+fn is_heads(seed: u64) -> Bool {
+  var rng = random.new(seed)
+  rng.chance(0.5)
 }
 
 // Counts the random arrivals, at a rate of one per unit of time, until the time is `mean`.

@@ -15,6 +15,9 @@ claim never uses Game.act except [App.set_limit, App.buy_practice, App.open_box,
 claim never uses App.open_box except [dialogs.confirm_opening]
 claim never uses App.decide except [view.opened_keys]
 
+// Nor is computing time spent in any other way.
+claim never uses App.buy_practice except [view.sealed_keys]
+
 // Hunts for a rare particle. Tune limits on practice data, then open the box once.
 data Options {
   seed: u32?,  // start with this hunt, and not a random one

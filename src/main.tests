@@ -45,6 +45,15 @@ test "--seed chooses the first hunt" {
   expect main() == 0 and Stdout.out.contains("seed 987654")
 }
 
+test "without --seed, the first hunt's seed is drawn from all that there are" {
+  run_as_written()
+  Random.below.answer_next(123_456)
+  Stdin.after(1s, "\roy\rw")
+  Stdin.after(2s, "q")
+  expect main() == 0 and Stdout.out.contains("seed 123456")
+  expect Random.below(1 << 32) called
+}
+
 test "a seed that's out of range is refused" {
   Env.arguments = ["--seed", each("-1", "4294967296", "x")]
   expect main() == 2

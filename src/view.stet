@@ -69,6 +69,10 @@ fn limit_keys(edit app: App) {
 }
 
 fn sealed_keys(edit app: App) {
+  claim before App.buy_practice(_) {
+    last is_typed('m') returned true and App.buy_practice never called
+  }
+
   if is_typed('m') { app.buy_practice() }
   if is_typed('o') { app.dialog = :confirm_opening }
 }

@@ -28,7 +28,10 @@ test "x clears only the row that the cursor is on" {
 test "a window that's too small says so, and takes no key but q" {
   var player = Player.new()
   player.session.resize(each((79, 24), (80, 23)))
-  expect player.press("L").contains("at least 80 by 24") and player.app == Player.new().app
+  for key in ["L", "j", "\t", "m", "o", "y", "?"] {
+    expect player.press(key).contains("at least 80 by 24") and player.app == Player.new().app
+  }
+
   _ = player.press("q")
   expect player.session.has_quit()
 }
