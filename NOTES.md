@@ -3,6 +3,7 @@
 ## Open questions
 - **What does a row count?** The spec has each row show what survives, and says that counts don't depend on the order of the limits. A running total down the table would depend on it. So a row shows what survives that row alone and what survives all the other rows, and the last line shows what survives them all.
 - **May the table be edited after opening?** The spec only says that edits can't change the score. The table is locked from the opening to the decision, since tuning on the real sample would inform the decision. Afterward it can be edited again, for no points.
+- **Does the box have to stay hidden from a player with a program?** The hunt, the practice data and the box all follow from one 32-bit seed, so that a hunt can be replayed. Someone could search the seeds for the one that matches the screen, and so learn the box. That's allowed for now. To stop it, the box would need a long seed of its own, which would change `--seed`.
 
 ## Rules that must always hold
 1. What's in the box is settled at the start, and nothing that I do changes it.
@@ -12,6 +13,7 @@
 5. I get the practice data that I pay for, I keep it, and I can't spend computing time that I don't have.
 6. Claiming a particle that isn't there always loses points, and a wrong decision never scores more than the right one.
 7. Every hunt can be won: some table is good enough to expect five sigma from the particle.
+8. My total counts every hunt of the sitting, once.
 
 ## Other rules
 - Readings and limits are whole steps on a scale of 61. A reading that's right on a limit is kept, and a limit stops at its row's other end.

@@ -32,18 +32,34 @@ It needs a UTF-8 terminal of at least 80 by 24.
 A table's *reach* is the significance that it gives a typical box that has the particle. Both reach and evidence use the true background, and not your forecast. Each hour of computing costs 10 points.
 
 ## What's proved
-- No action changes what's in the box, and opening it shows that very sample.
-- Two games that differ only in their boxes show the interface the same state, after any actions short of opening them. The box is private to src/game.stet, so the interface can't look at it sealed.
-- The counts of survivors for the rows, the total and the plots are exact. No order of the limits changes a count, and another limit never raises one.
+These hold for calls that return. Each says where its proof stops.
+
+**The box**
+- No action changes what's in the box, and opening it shows that very sample. None of the interface's operations swaps or rewinds the game, except to start the next hunt after a verdict.
+- A game starts with the hunt, the practice data that its practice seed gives, and an open table. The box comes from the hunt and a seed of its own, and whether it has the particle comes from that seed alone. That the two seeds are unrelated is only tested.
+- Two games that differ only in their boxes and seeds show the interface the same state, after any actions short of opening them. If their boxes hold the same collisions, that lasts until the decision. The seed comes out only with the verdict.
+- The interface has no other way in. The box and the seed are private to src/game.stet, and package.stet lists the functions there that others may call. No game, even a copy, is opened except after y in the dialog that asks, or judged except after c or w once it's been counted. That the screens are then alike is only tested.
+
+The hunt and the box do both follow from one 32-bit seed, so a player who searched all the seeds could work out the box. And the claims on the interface are about `App`'s methods. They wouldn't stop a key's handler from putting back a copy that it had just made.
+
+**The counts**
+- The functions that count survivors for the rows, the total and the plots are exact. No order of the limits changes a count, and another limit never raises one. Which sample and limits the screen gives them, and where it puts the answers, are only tested.
+- Setting a limit changes just that row, and works at any time but between the opening and the decision.
+
+**The score**
 - The box opens once and is judged once. The verdict comes from the box, the table as it was frozen, the computing time and the decision, and no later action changes it.
-- Computing time is spent only when you ask and can pay. You have just the practice data that you paid for, and none is lost or replaced.
-- A false claim always scores below zero, a wrong decision never scores more than the right one, and more computing time for the same result always scores less.
-- Every hunt has a table whose reach, as the game works it out, is 5σ. The particle is made commoner until that holds, and that this ends is only tested.
+- Given the evidence and the reach, the points are exactly those under Scoring. A false claim always scores below zero, a wrong decision never scores more than the right one, and more computing time for the same result always scores less.
+- The total is the sum of the scores of all the sitting's hunts, however many there are.
+- Every hunt has a table whose reach, as the game works it out, is at least 5σ. The particle is made commoner until that holds, so the rule is checked as each hunt is made. That this ends, and that real boxes bear it out, are only tested.
+
+**Practice**
+- Computing time is spent only when you press m and can pay. You have just the amount of practice data that you paid for, and none is lost or replaced.
+- The result after m comes from the collisions that were just added, and from no others. The forecast's arithmetic and the wording are only tested.
 
 ## What's only tested
-- The keys and the drawing, including that the counts land in the right cells, and that whole screens are alike before opening whichever box is sealed.
-- The simulation, and that the box is drawn apart from the practice data.
-- The arithmetic of the true odds, the forecasts and the significances, and the exact points.
+- The other keys, and the drawing. The counts, bars and forecasts at each stage, and every line of the report, are compared with a plain model. Two worlds with different boxes and seeds get the same keys, and have to look alike, in color too.
+- The simulation: that the box and each purchase of practice data follow the true odds and aren't repeats, and that games with the particle start like those without it.
+- The arithmetic of the true odds, the forecasts and the significances.
 - The balance. Robots play many hunts, to check that overfitting loses, that data is worth buying up to a point, and that guessing earns next to nothing.
 
 Indexes and arithmetic that aren't proved safe are checked at run time.
@@ -59,3 +75,5 @@ Indexes and arithmetic that aren't proved safe are checked at run time.
 | app, view, main | The interface's state, its keys and the terminal |
 | table_view, summary_view, plot_view, sheet, paint | The parts of the screen |
 | dialogs, briefing, report | What covers it |
+| seal.tests, screens.tests, balance.tests | The tests that span modules: two worlds, the screens against the model, and the robots |
+| player.tests, model.tests | Their helpers, and the plain model |

@@ -66,6 +66,18 @@ test "the plot follows the cursor, and marks the readings that are kept" {
   expect line_with(screen, "90°") == "0° 45° 90° 135° 180°"
 }
 
+test "the bars are in color for just the readings that are kept" {
+  var player = Player.new()
+  _ = player.press("mmmLL\tHHH")
+
+  // This is the foot of the background's plot, which has a bar at every mass.
+  runs = player.frame().runs()[19]
+  widths = runs
+    .filter(run => [paint.rejected, paint.background].has(run.style))
+    .map(run => (run.style, run.text.char_count()))
+  expect widths == [(paint.rejected, 10), (paint.background, 36), (paint.rejected, 15)]
+}
+
 test "m doubles the practice data, for computing time" {
   expect screen_after("").contains("31 h of computing left")
   screen = screen_after("mm")
@@ -75,6 +87,15 @@ test "m doubles the practice data, for computing time" {
   spent = screen_after("mmmmmm")
   expect spent.contains("There's no computing time left.") and not spent.contains("more data")
   expect line_with(spent, "Pass every row") == "Pass every row 1,600 32,000"
+}
+
+test "each doubling costs the hours that its key showed" {
+  var player = Player.new(), budget = 31
+  for hours in [1, 2, 4, 8, 16] {
+    expect player.press("").contains("m more data ({hours} h)")
+    budget -= hours
+    expect player.press("m").contains(" {budget} h of computing left")
+  }
 }
 
 test "new data tests the table, and the next edit clears that result" {
@@ -106,6 +127,21 @@ test "an opened box is counted in a few seconds, or at once after Enter" {
   :opened(opening) = player.app.game.desk.stage else panic("it's open")
   passed = opening.recorded.count(event => event.readings[0] >= 30)
   expect screen.contains("The box has {passed.with_commas()}.")
+}
+
+test "partway through the count, the table and the summary agree on what's been counted" {
+  var player = Player.new()
+  _ = player.press("LLLLLLoy")
+  for _ in 0..30 {
+    player.session.advance(counting_beat)
+    screen = player.press("")
+    :opened(opening) = player.app.game.desk.stage else panic("it's open")
+    to_go = player.app.uncounted
+    passed = opening.recorded[to_go..].count(event => event.readings[0] >= 30).with_commas()
+    expect 0 < to_go < opening.recorded.size and screen.contains("with {to_go.with_commas()} to go")
+    expect screen.contains("The box has {passed}.")
+    expect line_with(screen, "Pass every row").starts_with("Pass every row {passed} ")
+  }
 }
 
 test "the table is frozen once the box is open" {
@@ -153,6 +189,24 @@ test "edits in hindsight change the counts, but not the report" {
   }
 
   expect player.press("\rf") == inside
+}
+
+test "p and f each replace the whole table, and only the frozen one is called that" {
+  var player = Player.new()
+  _ = player.press("{"L\tH\tj".repeat(6)}oy\rw\r")
+  frozen = player.app.game.desk.selection
+  expect player.press("p").contains("true reach of this table")
+  expect player.app.game.desk.selection == player.app.game.desk.hunt.par
+  expect player.press("f").contains("true reach of your frozen table")
+  expect player.app.game.desk.selection == frozen
+}
+
+test "the briefing gives the size of the box and the real stakes" {
+  screen = screen_after("?")
+  expect screen.contains("If it does, about 56 of") and screen.contains("some 4,000 ordinary")
+  expect screen.contains("at 10 points an hour")
+  expect line_with(screen, "Claim").contains("Claim 100 per σ, +300 from 3σ up -500")
+  expect line_with(screen, "Withhold").contains("Withhold 0 100 per σ of your reach")
 }
 
 test "a sitting starts with the briefing, which fits the smallest screen and which ? brings back" {

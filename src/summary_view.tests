@@ -1,0 +1,13 @@
+fn meter(tenths: Tenths) -> Text {
+  var frame = Frame.new((80, 1))
+  draw_meter(edit frame, 0, tenths)
+  frame.text().trim()
+}
+
+test meter {
+  -12 => "-1.2σ  ···········3·······5············"
+  10  => "1.0σ   ████·······3·······5············"
+  29  => "2.9σ   ███████████3·······5············"
+  52  => "5.2σ   ███████████3███████5█···········"
+  123 => "12.3σ  ███████████3███████5████████████"
+}
