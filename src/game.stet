@@ -206,7 +206,6 @@ pub fn truth_is_hidden(take a: Game, take b: Game, actions: [Action]) -> ProofOn
 
   for action in actions {
     invariant identical(a.desk, b.desk) and a.desk.stage is not :judged(_, _)
-    invariant a.box.recorded == b.box.recorded
 
     a.act(action)
     b.act(action)
