@@ -37,8 +37,8 @@ These hold for calls that return. Each says where its proof stops.
 **The box**
 - No action changes what's in the box, and opening it shows that very sample. None of the interface's operations swaps or rewinds the game, except to start the next hunt after a verdict.
 - A game starts with the hunt, the practice data that its practice seed gives, and an open table. The box comes from the hunt and a seed of its own, and whether it has the particle comes from that seed alone. That the two seeds are unrelated is only tested.
-- Two games that differ only in their boxes and seeds show the interface the same state, after any actions short of opening them. If their boxes hold the same collisions, that lasts until the decision. The seed comes out only with the verdict.
-- The interface has no other way in. The box and the seed are private to src/game.stet, and package.stet lists the functions there that others may call. No game, even a copy, is opened except after y in the dialog that asks, or judged except after c or w once it's been counted. That the screens are then alike is only tested.
+- Two games that differ only in their boxes and seeds show the interface the same state, after any actions short of opening them. If their boxes hold the same collisions, that lasts until the decision. A game gives out its seed only with the verdict. That the code which draws a seed doesn't show it is only tested.
+- The interface has no other way into a game. The box and the seed are private to src/game.stet, and package.stet lists the functions there that others may call. No game, even a copy, is opened except after y in the dialog that asks, or judged except after c or w once it's been counted. That the screens are then alike is only tested.
 
 The hunt and the box do both follow from one 32-bit seed, so a player who searched all the seeds could work out the box. And the claims on the interface are about `App`'s methods. They wouldn't stop a key's handler from putting back a copy that it had just made.
 
