@@ -100,3 +100,17 @@ test "an open box doesn't show which collisions are signal until the decision" {
   expect worlds.full.press("w").contains("SCOOPED")
     and worlds.empty.press("w").contains("RULED OUT")
 }
+
+test "a player who works out a hunt's number from the screen still can't tell what's in its box" {
+  var judged = Player.new(), screens = Set<Text>(), answers = Set<Bool>()
+  _ = judged.press("oy\rw")
+  for _ in 0..30 {
+    var player = copy judged
+    Random.below.answer_next(2_954_851_795)
+    screens.add(player.press("nmLL"))
+    answers.add(player.press("oy\rw").contains("SCOOPED"))
+  }
+
+  expect screens.size == 1
+  expect answers.size == 2
+}
