@@ -3,6 +3,7 @@ import ./collision { Measure, measure_count }
 import ./forecast
 import ./game { Game }
 import ./scoring { Decision }
+import ./seed { Seed }
 import ./selection { Limit, Selection, Side }
 import ./sigma { Tenths }
 
@@ -33,9 +34,6 @@ spec fn scores(app: App) -> [Int] {
   app.earlier + if app.game.desk.stage is :judged(_, verdict) { [verdict.score] } else { [] }
 }
 
-// No hunt's seed follows from the last one's, which the player has seen.
-pub fn random_seed() -> u32 { u32(Random.below(1 << 32)) }
-
 pub fn App.new(take first: Game) -> App {
   claim identical(result, App { game: first, dialog: :briefing })
 
@@ -43,7 +41,7 @@ pub fn App.new(take first: Game) -> App {
 }
 
 // A hunt has to be judged before the next one starts, so a bad box can't be dodged.
-pub fn App.next_hunt(edit self, seed: u32) {
+pub fn App.next_hunt(edit self, seed: Seed) {
   // No score is lost or counted twice.
   claim scores(self) == scores(old self)
 

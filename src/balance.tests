@@ -4,6 +4,7 @@ import ./collision { Measure }
 import ./counts
 import ./game { Desk, Game }
 import ./scoring { Decision }
+import ./seed { Seed }
 import ./selection { Limit, Side }
 import ./sigma
 import ./verdict { Verdict }
@@ -28,7 +29,7 @@ data Result { promise: Int, verdict: Verdict }
 
 // Buys data, tunes greedily, and claims whatever appears to have three sigma.
 fn play_greedily(seed: u32, doublings: Int) -> Result {
-  var game = Game.new(seed)
+  var game = Game.new(Seed { hunt: seed })
   for _ in 0..doublings { game.act(:buy_practice) }
   for _ in 0..3 {
     for measure in Measure.all {
@@ -77,7 +78,7 @@ test "more data makes the forecast honest, and is worth its price up to a point"
 test "guessing without tuning earns next to nothing" {
   decision = each(Decision.all)
   scores = List.filled_by(hunts, seed => {
-    var game = Game.new(u32(seed))
+    var game = Game.new(Seed { hunt: u32(seed) })
     game.act(:open)
     decide(edit game, decision).score
   })
@@ -87,7 +88,7 @@ test "guessing without tuning earns next to nothing" {
 
 test "the par table really finds five sigma in boxes that have the particle, and none in the rest" {
   results = List.filled_by(200, seed => {
-    var game = Game.new(u32(seed))
+    var game = Game.new(Seed { hunt: u32(seed) })
     for limit in copy game.desk.hunt.par.limits { game.act(:set(limit)) }
     game.act(:open)
     decide(edit game, :claim_it).facts

@@ -1,9 +1,10 @@
 // The dialogs that cover the table, and their keys.
 import extra/term_ui as ui
-import ./app { App, random_seed }
+import ./app { App }
 import ./briefing
 import ./paint
 import ./report
+import ./seed { Seed }
 import ./sigma
 
 pub fn show(edit app: App) {
@@ -58,7 +59,7 @@ fn show_report(edit app: App) {
     :judged(opening, verdict) = app.game.desk.stage else panic("a report follows a decision")
     report.show(app.game.desk, opening, verdict)
     keys("Enter look inside the box  n next hunt  q quit")
-    if ui.is_pressed(:char('n')) { app.next_hunt(random_seed()) }
+    if ui.is_pressed(:char('n')) { app.next_hunt(Seed.random()) }
     if ui.is_pressed(:enter) or ui.is_pressed(:escape) { app.dialog = none }
   })
 }

@@ -6,6 +6,7 @@ import ./forecast { Forecast }
 import ./hunt { Hunt }
 import ./practice { Practice }
 import ./scoring { Decision }
+import ./seed { Seed }
 import ./selection { Limit, Selection }
 import ./verdict { Verdict, judge }
 
@@ -34,7 +35,7 @@ pub fn Stage.opening(self) -> Opening? {
 pub type Action = set(Limit) | buy_practice | open | decide(Decision)
 
 // The seed is as secret as the box, which could be made again from it.
-pub type Game { pub readonly desk: Desk, box: Experiment, seed: u32 }
+pub type Game { pub readonly desk: Desk, box: Experiment, seed: Seed }
   // Nothing changes what's in the box.
   claim every method { identical(@box, old @box) and @seed == old @seed }
   // Opening shows that very sample.
@@ -81,22 +82,22 @@ spec fn keeps_data(was: Practice, now: Practice) -> Bool {
     and now.background[..was.background.size] == was.background
 }
 
-// What a game's seed is spent on. The box's share is drawn last, so that it can't sway the others.
+// What a hunt's number is spent on. The last share makes the box, if that has no number of its own.
 data Draws { hunt: Hunt, practice_seed: u64, box_seed: u64 }
 
-fn Draws.of(seed: u32) -> Draws {
+fn Draws.of(number: u32) -> Draws {
   claim never uses Experiment.run
   claim last random.Rng.next returned drawn and drawn == result.box_seed
 
-  var rng = random.new(seed)
+  var rng = random.new(number)
   hunt = Hunt.new(edit rng)
   practice_seed = rng.next()
   Draws { hunt, practice_seed, box_seed: rng.next() }
 }
 
-pub fn Game.new(seed: u32) -> Game {
+pub fn Game.new(seed: Seed) -> Game {
   // Neither the box nor its seed has a say in what the player starts with.
-  spec drawn = Draws.of(seed)
+  spec drawn = Draws.of(seed.hunt)
   claim identical(result.desk, Desk {
     hunt: drawn.hunt,
     practice: Practice.new(drawn.hunt.theory, drawn.practice_seed),
@@ -105,18 +106,31 @@ pub fn Game.new(seed: u32) -> Game {
   })
 
   // Nor does the practice data have a say in the box.
-  claim identical(result.box, Experiment.run(drawn.hunt, drawn.box_seed))
+  claim identical(result.box, Experiment.run(drawn.hunt, seed.box else drawn.box_seed))
   claim result.seed == seed
 
-  Draws { hunt, practice_seed, box_seed } = Draws.of(seed)
+  Draws { hunt, practice_seed, box_seed } = Draws.of(seed.hunt)
   Game.sealing(hunt, Practice.new(hunt.theory, practice_seed), Experiment.run(hunt, box_seed), seed)
+}
+
+// A box's number makes no difference to how its game starts, and nothing else makes any difference
+// to whether the particle exists.
+pub fn start_says_nothing(hunt: u32, box: u64, other_hunt: u32, other_box: u64) -> ProofOnly<Bool> {
+  claim result
+
+  game = Game.new(Seed { hunt, box })
+  same_hunt = Game.new(Seed { hunt, box: other_box })
+  same_box = Game.new(Seed { hunt: other_hunt, box })
+  proof_only(
+    identical(same_hunt.desk, game.desk) and same_box.box.has_particle == game.box.has_particle
+  )
 }
 
 pub fn Game.sealing(
   take hunt: Hunt,
   take practice: Practice,
   take box: Experiment,
-  seed: u32,
+  seed: Seed,
 ) -> Game {
   claim identical(result.desk, Desk { hunt, practice, selection: Selection.new(), stage: :sealed })
 
@@ -124,7 +138,7 @@ pub fn Game.sealing(
 }
 
 // The seed comes out with the verdict, so that a hunt can be played again.
-pub fn Game.revealed_seed(self) -> u32? {
+pub fn Game.revealed_seed(self) -> Seed? {
   claim if @desk.stage is :judged(_, _) { result == @seed } else { result is none }
 
   if @desk.stage is :judged(_, _) { @seed } else { none }

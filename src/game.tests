@@ -4,18 +4,18 @@ import ./sigma
 const window = Limit { measure: :mass, low: 25, high: 35 }
 
 fn after(actions: [Action]) -> Game {
-  var game = Game.new(1)
+  var game = Game.new(Seed { hunt: 1 })
   for action in actions { game.act(action) }
   game
 }
 
 test "a seed always gives the same game, and another seed gives another" {
-  expect Game.new(1) == Game.new(1)
-  expect Game.new(1).box != Game.new(2).box
+  expect Game.new(Seed { hunt: 1 }) == Game.new(Seed { hunt: 1 })
+  expect Game.new(Seed { hunt: 1 }).box != Game.new(Seed { hunt: 2 }).box
 }
 
 test "a seed that a player has noted down still gives the same hunt" {
-  game = Game.new(4_294_967_295)
+  game = Game.new(Seed { hunt: 4_294_967_295 })
   expect game.desk.hunt.theory.name == "phantino" and game.desk.hunt.box_signal == 69
   expect game.desk.practice.background[999].readings == [6, 4, 52, 5, 39, 2]
   expect game.box.signal.size == 60 and game.box.background.size == 3967
@@ -27,7 +27,7 @@ test "the hunt, the practice data and the box take turns at the seed's numbers" 
   hunt = Hunt.new(edit rng)
   practice = Practice.new(hunt.theory, rng.next())
   box = Experiment.run(hunt, rng.next())
-  game = Game.new(seed)
+  game = Game.new(Seed { hunt: seed })
   expect game.desk.hunt == hunt and game.desk.practice == practice and game.box == box
 }
 
@@ -54,7 +54,7 @@ fn estimate(values: [F64]) -> (F64, F64) {
 test "games with the particle start like games without it, on average" {
   var full = List<List<F64>>(), empty = List<List<F64>>()
   for seed in 0..300 {
-    game = Game.new(u32(seed))
+    game = Game.new(Seed { hunt: u32(seed) })
     if game.box.has_particle { full.push(clues(game.desk)) } else { empty.push(clues(game.desk)) }
   }
 
@@ -76,7 +76,7 @@ test "opening freezes the table, and shows the sample that was there from the st
   game = after([:set(window), :buy_practice, :open])
   expect game.desk.stage == :opened(Opening {
     frozen: Selection.new().replacing(window),
-    recorded: Game.new(1).box.recorded,
+    recorded: Game.new(Seed { hunt: 1 }).box.recorded,
   })
 }
 
@@ -87,7 +87,7 @@ test "an open box allows no edit, purchase or second opening" {
 
 test "the seed is kept back until the verdict" {
   expect after([]).revealed_seed() is none and after([:open]).revealed_seed() is none
-  expect after([:open, :decide(:withhold)]).revealed_seed() == 1
+  expect after([:open, :decide(:withhold)]).revealed_seed() == Seed { hunt: 1 }
 }
 
 test "there's no deciding before the box is open" {

@@ -4,9 +4,10 @@ import io
 import screen_io { ScreenIo }
 import terminal
 import extra/term_ui as ui
-import ./app { App, random_seed }
+import ./app { App }
 import ./dialogs
 import ./game { Game }
+import ./seed { Seed }
 import ./view
 
 // A game can be copied, and a copy's box is the same box. So no game may be opened or judged except
@@ -20,10 +21,10 @@ claim never uses App.buy_practice except [view.sealed_keys]
 
 // Hunts for a rare particle. Tune limits on practice data, then open the box once.
 data Options {
-  seed: u32?,  // start with this hunt, and not a random one
+  seed: Seed?,  // start with this hunt, and not a random one
 }
 
-Options is cli.Cli
+Options is cli.Cli { seed as "--seed SEED" }
 
 // How long the program has to finish after a signal such as SIGTERM.
 const time_to_stop = 5s
@@ -44,7 +45,7 @@ fn run_on_screen(edit app: App) -> ui.Ending {
 
 fn main() -> u8 {
   options = cli.read<Options>("before-the-box") catch e { return cli.report(e) }
-  var app = App.new(Game.new(options.seed else random_seed()))
+  var app = App.new(Game.new(options.seed else Seed.random()))
   ending = run_on_screen(edit app) catch e {
     return io.report(1, "before-the-box: can't use the terminal: {e}")
   }

@@ -4,6 +4,7 @@ import extra/tui { Frame }
 import ./app { App }
 import ./experiment { Experiment }
 import ./game { Game }
+import ./seed { Seed }
 import ./view
 
 pub data Player { app: App, session: ui.Session }
@@ -18,24 +19,24 @@ pub fn Player.at_table(take game: Game) -> Player {
   player
 }
 
-pub fn Player.new() -> Player { Player.at_table(Game.new(1)) }
+pub fn Player.new() -> Player { Player.at_table(Game.new(Seed { hunt: 1 })) }
 
 // The same hunt and practice data as in `Player.new`, with another box and another seed.
 pub fn Player.with_box(has_particle: Bool) -> Player {
-  desk = Game.new(1).desk
+  desk = Game.new(Seed { hunt: 1 }).desk
   var seed: u32 = 0
   while Experiment.run(desk.hunt, seed).has_particle != has_particle { seed += 1 }
 
   // The game's seed also makes a box like this one, in case anything starts a twin from it.
   var game_seed: u32 = 2
   while has_particle_from(game_seed) != has_particle { game_seed += 1 }
-  Player.at_table(
-    Game.sealing(desk.hunt, desk.practice, Experiment.run(desk.hunt, seed), game_seed)
-  )
+  Player.at_table(Game.sealing(desk.hunt, desk.practice, Experiment.run(desk.hunt, seed), Seed {
+    hunt: game_seed,
+  }))
 }
 
 fn has_particle_from(seed: u32) -> Bool {
-  var game = Game.new(seed)
+  var game = Game.new(Seed { hunt: seed })
   game.act(:open)
   game.act(:decide(:withhold))
   game.desk.stage is :judged(_, verdict) and verdict.truth.has_particle

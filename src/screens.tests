@@ -5,11 +5,12 @@ import ./experiment { Experiment }
 import ./game { Desk, Game }
 import ./model
 import ./player { Player, line_with }
+import ./seed { Seed }
 import ./selection { Limit, Selection }
 
 // A player who has loaded the par table, which is tight enough for samples to disagree about it.
 fn tuned(seed: u32) -> Player {
-  var player = Player.at_table(Game.new(seed))
+  var player = Player.at_table(Game.new(Seed { hunt: seed }))
   player.app.load(player.app.game.desk.hunt.par)
   player
 }
@@ -212,7 +213,7 @@ test "every count and bar is true at each stage, whichever row is picked" {
 }
 
 test "every count and bar is true of any hunt" (seed: u32, a: Limit, b: Limit, row: Measure) {
-  var player = Player.at_table(Game.new(seed))
+  var player = Player.at_table(Game.new(Seed { hunt: seed }))
   _ = player.press("j".repeat(Int(row)))
   player.app.load(Selection.new().replacing(a).replacing(b))
   expect_true_screens(player)

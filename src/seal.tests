@@ -3,6 +3,7 @@ import extra/tui { Event }
 import ./experiment { Experiment }
 import ./game { Game }
 import ./player { Player }
+import ./seed { Seed }
 
 type Worlds { full: Player, empty: Player }
 
@@ -84,14 +85,16 @@ test "the screen does depend on the box once it's open" {
 }
 
 test "an open box doesn't show which collisions are signal until the decision" {
-  desk = Game.new(1).desk
+  desk = Game.new(Seed { hunt: 1 }).desk
   box = List
       .filled_by(8, seed => Experiment.run(desk.hunt, u64(seed)))
       .first_where(drawn => drawn.has_particle)
     else panic("half of all boxes have it")
   var worlds = Worlds {
-    full: Player.at_table(Game.sealing(desk.hunt, desk.practice, box, 1)),
-    empty: Player.at_table(Game.sealing(desk.hunt, desk.practice, experiment.lookalike_of(box), 2)),
+    full: Player.at_table(Game.sealing(desk.hunt, desk.practice, box, Seed { hunt: 1 })),
+    empty: Player.at_table(
+      Game.sealing(desk.hunt, desk.practice, experiment.lookalike_of(box), Seed { hunt: 2 })
+    ),
   }
 
   worlds.press("LLLoy")

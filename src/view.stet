@@ -1,12 +1,13 @@
 // What the screen shows, and what each key does.
 import extra/term_ui as ui
 import extra/tui { Frame }
-import ./app { App, random_seed }
+import ./app { App }
 import ./counts
 import ./dialogs
 import ./paint
 import ./plot_view
 import ./practice
+import ./seed { Seed }
 import ./sheet { Sheet }
 import ./summary_view
 import ./table_view
@@ -96,7 +97,7 @@ fn judged_keys(edit app: App) {
   if is_typed('f') and app.game.desk.stage.opening() is some(opening) { app.load(opening.frozen) }
   if is_typed('p') { app.load(app.game.desk.hunt.par) }
   if is_typed('r') { app.dialog = :report }
-  if is_typed('n') { app.next_hunt(random_seed()) }
+  if is_typed('n') { app.next_hunt(Seed.random()) }
 }
 
 fn draw(edit frame: Frame, app: App) {

@@ -1,5 +1,6 @@
 import ./game { Game }
 import ./player { Player, line_with, screen_after }
+import ./seed { Seed }
 
 const up = "\x1b[A"
 const down = "\x1b[B"
@@ -210,7 +211,7 @@ test "the briefing gives the size of the box and the real stakes" {
 }
 
 test "a sitting starts with the briefing, which fits the smallest screen and which ? brings back" {
-  var player = Player.at_briefing(Game.new(1))
+  var player = Player.at_briefing(Game.new(Seed { hunt: 1 }))
   first = player.press("")
   expect first.contains("perhapson may exist") and first.contains("Enter go to the table")
   expect not first.contains("…")
@@ -219,7 +220,7 @@ test "a sitting starts with the briefing, which fits the smallest screen and whi
 }
 
 test "the seed is only shown with the verdict" {
-  var player = Player.at_briefing(Game.new(987_654))
+  var player = Player.at_briefing(Game.new(Seed { hunt: 987_654 }))
   for keys in ["", "\r", "o", "y", "\r"] { expect not player.press(keys).contains("987654") }
   expect player.press("w").contains("seed 987654")
 }
@@ -231,8 +232,9 @@ test "the next hunt starts afresh, and keeps the total" {
 
   screen = player.press(each("n", "\rn"))
   expect screen.contains("#2") and screen.contains("31 h of computing left · total -510")
-  seed = Random.below.calls[0].result else panic("it returned")
-  expect player.app.game == Game.new(u32(seed))
+  hunt = Random.below.calls[0].result else panic("it returned")
+  box = Random.bytes.calls[0].result else panic("it returned")
+  expect player.app.game == Game.new(Seed { hunt: u32(hunt), box: box.load_le64(0) })
 }
 
 test "the total adds up every hunt of a long sitting" {
