@@ -3,7 +3,6 @@
 ## Open questions
 - **What does a row count?** The spec has each row show what survives, and says that counts don't depend on the order of the limits. A running total down the table would depend on it. So a row shows what survives that row alone and what survives all the other rows, and the last line shows what survives them all.
 - **May the table be edited after opening?** The spec only says that edits can't change the score. The table is locked from the opening to the decision, since tuning on the real sample would inform the decision. Afterward it can be edited again, for no points.
-- **Does the box have to stay hidden from a player with a program?** The hunt, the practice data and the box all follow from one 32-bit seed, so that a hunt can be replayed. Someone could search the seeds for the one that matches the screen, and so learn the box. That's allowed for now. To stop it, the box would need a long seed of its own, which would change `--seed`.
 
 ## Rules that must always hold
 1. What's in the box is settled at the start, and nothing that I do changes it.
@@ -25,5 +24,6 @@
 - A number with ~ is practice background scaled to the size of the box, and not a count.
 - The opened box shows no labels, and takes no decision until it has been counted. Which collisions were signal is revealed with the verdict.
 - The seed decides the box, so it's only shown with the verdict. Each later hunt gets a random one.
+- A seed is a 32-bit number for the hunt, a dash, and a 64-bit number for the box. `--seed` also takes the first alone, and always gives it the same box.
 - A hunt has to be judged before the next starts. The total lasts for one sitting, nothing is saved, and q quits without asking.
 - In a window smaller than 80 by 24, the game waits and takes no key but q.

@@ -8,8 +8,8 @@ The practice sample is small, so tight limits can promise 8σ by fitting its acc
 It needs a UTF-8 terminal of at least 80 by 24.
 
     stet build
-    tmp/main             # a random hunt
-    tmp/main --seed 3    # a hunt whose seed a verdict showed
+    tmp/main                   # a random hunt
+    tmp/main --seed 3-14159    # a hunt whose seed a verdict showed
 
 | Key | What it does |
 |-|-|
@@ -36,11 +36,11 @@ These hold for calls that return. Each says where its proof stops.
 
 **The box**
 - No action changes what's in the box, and opening it shows that very sample. None of the interface's operations swaps or rewinds the game, except to start the next hunt after a verdict.
-- A game starts with the hunt, the practice data that its practice seed gives, and an open table. The box comes from the hunt and a seed of its own, and whether it has the particle comes from that seed alone. That the two seeds are unrelated is only tested.
+- A random seed is two numbers, drawn separately. The hunt and the practice data come from the first alone, and whether the particle exists from the second alone. That doesn't go for a `--seed` of one number, whose box a player could work out from the screen by searching.
 - Two games that differ only in their boxes and seeds show the interface the same state, after any actions short of opening them. If their boxes hold the same collisions, that lasts until the decision. A game gives out its seed only with the verdict. That the code which draws a seed doesn't show it is only tested.
 - The interface has no other way into a game. The box and the seed are private to src/game.stet, and package.stet lists the functions there that others may call. No game, even a copy, is opened except after y in the dialog that asks, or judged except after c or w once it's been counted. That the screens are then alike is only tested.
 
-The hunt and the box do both follow from one 32-bit seed, so a player who searched all the seeds could work out the box. And the claims on the interface are about `App`'s methods. They wouldn't stop a key's handler from putting back a copy that it had just made.
+The claims on the interface are about `App`'s methods. They wouldn't stop a key's handler from putting back a copy that it had just made.
 
 **The counts**
 - The functions that count survivors for the rows, the total and the plots are exact. No order of the limits changes a count, and another limit never raises one. Which sample and limits the screen gives them, and where it puts the answers, are only tested.
@@ -71,7 +71,7 @@ Indexes and arithmetic that aren't proved safe are checked at run time.
 | process, theory, hunt | The invented particle, its background and their true odds |
 | practice, experiment | The practice data, and what's in the box |
 | sigma, forecast, scoring, verdict | Significance and points |
-| game | The stages of a hunt, and the seal on the box |
+| seed, game | What a hunt is made from, its stages, and the seal on the box |
 | app, view, main | The interface's state, its keys and the terminal |
 | table_view, summary_view, plot_view, sheet, paint | The parts of the screen |
 | dialogs, briefing, report | What covers it |

@@ -110,7 +110,8 @@ pub fn Game.new(seed: Seed) -> Game {
   claim result.seed == seed
 
   Draws { hunt, practice_seed, box_seed } = Draws.of(seed.hunt)
-  Game.sealing(hunt, Practice.new(hunt.theory, practice_seed), Experiment.run(hunt, box_seed), seed)
+  box = Experiment.run(hunt, seed.box else box_seed)
+  Game.sealing(hunt, Practice.new(hunt.theory, practice_seed), box, seed)
 }
 
 // A box's number makes no difference to how its game starts, and nothing else makes any difference

@@ -39,19 +39,30 @@ test "it says so if there's no terminal" {
 
 test "--seed chooses the first hunt" {
   run_as_written()
-  Env.arguments = ["--seed", "987654"]
+  seed = each("987654", "4294967295-18446744073709551615")
+  Env.arguments = ["--seed", seed]
   Stdin.after(1s, "\roy\rw")
   Stdin.after(2s, "q")
-  expect main() == 0 and Stdout.out.contains("seed 987654")
+  expect main() == 0 and Stdout.out.contains("seed {seed} ")
 }
 
 test "without --seed, the first hunt's seed is drawn from all that there are" {
   run_as_written()
   Random.below.answer_next(123_456)
+  Random.bytes.answer_next(copy u64(777_888_999_000).le_bytes()[..])
   Stdin.after(1s, "\roy\rw")
   Stdin.after(2s, "q")
-  expect main() == 0 and Stdout.out.contains("seed 123456")
+  expect main() == 0 and Stdout.out.contains("seed 123456-777888999000 ")
   expect Random.below(1 << 32) called
+}
+
+test "a player who quits before the verdict is never told the seed" {
+  run_as_written()
+  Env.arguments = ["--seed", "987654-456789"]
+  Stdin.after(1s, "\rmoy\r")
+  Stdin.after(2s, "q")
+  expect main() == 0 and Stdout.out.contains("claim a discovery") and Log.lines.is_empty()
+  expect not Stdout.out.contains("987654") and not Stdout.out.contains("456789")
 }
 
 test "a seed that's out of range is refused" {

@@ -225,6 +225,14 @@ test "the seed is only shown with the verdict" {
   expect player.press("w").contains("seed 987654")
 }
 
+test "the seed that a verdict shows makes the same game again" {
+  var player = Player.new()
+  _ = player.press("oy\rwn")
+  played = copy player.app.game
+  title = line_with(player.press("oy\rw"), "verdict on seed")
+  expect title.words().filter_map(word => Seed.read(word)).map(seed => Game.new(seed)) == [played]
+}
+
 test "the next hunt starts afresh, and keeps the total" {
   var player = Player.with_box(false)
   expect player.press("nLmoy\rn").contains("#1 perhapson")
