@@ -30,3 +30,8 @@ test "no surviving background looks wonderful, but not infinitely so" {
   expect forecast.background == 2.0 and forecast.uncertainty == 4.0
   expect with_survivors(1).1.promise() < forecast.promise() < 150
 }
+
+test "a table that keeps everything is unsure of its background by no more than one collision" {
+  (_, forecast) = with_survivors(1000)
+  expect forecast.background == 4000.0 and forecast.uncertainty <= 4.0
+}
