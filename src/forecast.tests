@@ -35,3 +35,22 @@ test "a table that keeps everything is unsure of its background by no more than 
   (_, forecast) = with_survivors(1000)
   expect forecast.background == 4000.0 and forecast.uncertainty <= 4.0
 }
+
+// This measures the forecasts against the truth, so it shares no formula with the code.
+test "the ± is how far off forecasts really are, for a table that keeps little or nearly all" {
+  var rng = random.new(1)
+  hunt = Hunt.new(edit rng)
+  selection = Selection.new().replacing(Limit { measure: :mass, high: each(0, 5, 20, 40, 55) })
+  size = each(1000, 4000)
+  forecasts = List.filled_by(400, _ => {
+    sample = List.filled_by(size, _ => hunt.theory.simulate_background(edit rng))
+    of(hunt, [light], sample, selection)
+  })
+
+  truth = hunt.true_background(selection)
+  stated = forecasts.sum(forecast => forecast.uncertainty.powi(2))
+  real = forecasts.sum(forecast => (forecast.background - truth).powi(2))
+
+  // From 400 samples, this ratio is good to about 0.035.
+  expect 0.86 < (stated / real).sqrt() < 1.14
+}
