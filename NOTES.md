@@ -20,6 +20,7 @@
 - In each hunt the particle differs from the background in mass and three other measurements. The other two are decoys.
 - Practice starts with 50 signal and 1,000 background collisions. Doubling it costs 1, 2, 4, 8 and then 16 hours, out of 31 for each hunt.
 - If no practice background survives, the forecast supposes that half a collision did. A forecast that rests on fewer than ten gets a warning.
+- A forecast's ± is one standard deviation of its error, from the practice sample's size alone. It supposes that at least one practice collision passes and one fails, and leaves out the box's own luck.
 - Significance is the Poisson likelihood ratio, rounded to a tenth. It leaves out the forecast's uncertainty, which is shown beside it for the player to weigh. Below zero it earns no points, and costs none.
 - A number with ~ is practice background scaled to the size of the box, and not a count.
 - The opened box shows no labels, and takes no decision until it has been counted. Which collisions were signal is revealed with the verdict.

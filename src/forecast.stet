@@ -33,9 +33,15 @@ pub fn of(
     signal: F64(counts.survivors(signal, selection.limits)) * F64(hunt.box_signal)
       / F64(signal.size),
     background: scale * if support == 0 { unseen_background } else { F64(support) },
-    uncertainty: scale * F64(max(support, 1)).sqrt(),
+    uncertainty: scale * spread(support, background.size),
     support,
   }
+}
+
+// The standard deviation of a binomial count. A sample can't show that nothing passes, or that
+// nothing fails, so each side is taken to have at least one.
+fn spread(passed: Size, tried: Size) -> F64 {
+  (F64(max(passed, 1)) * F64(max(tried - passed, 1)) / F64(tried)).sqrt()
 }
 
 // How many of the box's background collisions each one in this sample stands for.

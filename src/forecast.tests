@@ -20,7 +20,7 @@ test "survivors are scaled up to the size of the box" {
   expect forecast == Forecast {
     signal: F64(hunt.box_signal) / 2.0,
     background: 36.0,
-    uncertainty: 12.0,
+    uncertainty: 4.0 * (9.0 * 991.0 / 1000.0).sqrt(),
     support: 9,
   }
 }

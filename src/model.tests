@@ -37,10 +37,12 @@ pub fn expected(
   limits: [Limit],
 ) -> Expected {
   left = F64(passing(background, limits))
+  size = F64(background.size)
+  (kept, lost) = (max(left, 1.0) / size, max(size - left, 1.0) / size)
   Expected {
     signal: F64(box_signal * passing(signal, limits)) / F64(signal.size),
-    background: 4000.0 * max(left, 0.5) / F64(background.size),
-    uncertainty: 4000.0 * max(left, 1.0).sqrt() / F64(background.size),
+    background: 4000.0 * max(left, 0.5) / size,
+    uncertainty: 4000.0 * (kept * lost / size).sqrt(),
   }
 }
 
