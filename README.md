@@ -37,7 +37,7 @@ These hold for calls that return. Each says where its proof stops.
 **The box**
 - No action changes what's in the box, and opening it shows that very sample. None of the interface's operations swaps or rewinds the game, except to start the next hunt after a verdict.
 - A random seed is two numbers, drawn separately. The hunt and the practice data come from the first alone, and whether the particle exists from the second alone. That doesn't go for a `--seed` of one number, whose box a player could work out from the screen by searching.
-- Two games that differ only in their boxes and seeds show the interface the same state, after any actions short of opening them. If their boxes hold the same collisions, that lasts until the decision. A game gives out its seed only with the verdict. That the code which draws a seed doesn't show it is only tested.
+- Two games that differ only in their boxes and seeds show the interface the same state, after any actions short of opening them. If their boxes hold the same collisions, that lasts until the decision. A game gives out its seed only with the verdict. Each later hunt has a fresh random seed, which the interface keeps only inside that game. That main doesn't show the first seed is only tested.
 - The interface has no other way into a game. The box and the seed are private to src/game.stet, and package.stet lists the functions there that others may call. No game, even a copy, is opened except after y in the dialog that asks, or judged except after c or w once it's been counted. That the screens are then alike is only tested.
 
 The claims on the interface are about `App`'s methods. They wouldn't stop a key's handler from putting back a copy that it had just made.

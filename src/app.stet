@@ -41,19 +41,21 @@ pub fn App.new(take first: Game) -> App {
 }
 
 // A hunt has to be judged before the next one starts, so a bad box can't be dodged.
-pub fn App.next_hunt(edit self, seed: Seed) {
+pub fn App.next_hunt(edit self) {
   // No score is lost or counted twice.
   claim scores(self) == scores(old self)
 
-  // Nothing else is carried over, and nothing is taken from the seed but the new game.
+  // Nothing else is carried over, and nothing is taken from the fresh seed but the new game.
+  claim Seed.random.calls.size <= 1
   claim if old @game.desk.stage is :judged(_, _) {
-    identical(self, App { game: Game.new(seed), earlier: @earlier })
+    last Seed.random returned seed
+      and identical(self, App { game: Game.new(seed), earlier: @earlier })
   } else {
     identical(self, old self)
   }
 
   :judged(_, verdict) = @game.desk.stage else return
-  self = App { game: Game.new(seed), earlier: @earlier + [verdict.score] }
+  self = App { game: Game.new(Seed.random()), earlier: @earlier + [verdict.score] }
 }
 
 pub fn App.total(self) -> Int {

@@ -4,7 +4,6 @@ import ./app { App }
 import ./briefing
 import ./paint
 import ./report
-import ./seed { Seed }
 import ./sigma
 
 pub fn show(edit app: App) {
@@ -59,7 +58,7 @@ fn show_report(edit app: App) {
     :judged(opening, verdict) = app.game.desk.stage else panic("a report follows a decision")
     report.show(app.game.desk, opening, verdict)
     keys("Enter look inside the box  n next hunt  q quit")
-    if ui.is_pressed(:char('n')) { app.next_hunt(Seed.random()) }
+    if ui.is_pressed(:char('n')) { app.next_hunt() }
     if ui.is_pressed(:enter) or ui.is_pressed(:escape) { app.dialog = none }
   })
 }

@@ -7,7 +7,6 @@ import ./dialogs
 import ./paint
 import ./plot_view
 import ./practice
-import ./seed { Seed }
 import ./sheet { Sheet }
 import ./summary_view
 import ./table_view
@@ -97,7 +96,7 @@ fn judged_keys(edit app: App) {
   if is_typed('f') and app.game.desk.stage.opening() is some(opening) { app.load(opening.frozen) }
   if is_typed('p') { app.load(app.game.desk.hunt.par) }
   if is_typed('r') { app.dialog = :report }
-  if is_typed('n') { app.next_hunt(Seed.random()) }
+  if is_typed('n') { app.next_hunt() }
 }
 
 fn draw(edit frame: Frame, app: App) {
