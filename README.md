@@ -35,12 +35,10 @@ A table's *reach* is the significance that it gives a typical box that has the p
 These hold for calls that return. Each says where its proof stops.
 
 **The box**
-- No action changes what's in the box, and opening it shows that very sample. None of the interface's operations swaps or rewinds the game, except to start the next hunt after a verdict.
+- No action changes what's in the box, and opening it shows that very sample. No key swaps or rewinds the game, except to start the next hunt after a verdict, and no purchase, opening or decision is tried on a copy and thrown away. That's proved of the view. That main keeps the state that the view leaves is only tested.
 - A random seed is two numbers, drawn separately. The hunt and the practice data come from the first alone, and whether the particle exists from the second alone. That doesn't go for a `--seed` of one number, whose box a player could work out from the screen by searching.
 - Two games that differ only in their boxes and seeds show the interface the same state, after any actions short of opening them. If their boxes hold the same collisions, that lasts until the decision. A game gives out its seed only with the verdict. Each later hunt has a fresh random seed, which the interface keeps only inside that game. That main doesn't show the first seed is only tested.
 - The interface has no other way into a game. The box and the seed are private to src/game.stet, and package.stet lists the functions there that others may call. No game, even a copy, is opened except after y in the dialog that asks, or judged except after c or w once it's been counted. That the screens are then alike is only tested.
-
-The claims on the interface are about `App`'s methods. They wouldn't stop a key's handler from putting back a copy that it had just made.
 
 **The counts**
 - The functions that count survivors for the rows, the total and the plots are exact. No order of the limits changes a count, and another limit never raises one. Which sample and limits the screen gives them, and where it puts the answers, are only tested.

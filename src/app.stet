@@ -34,6 +34,15 @@ spec fn scores(app: App) -> [Int] {
   app.earlier + if app.game.desk.stage is :judged(_, verdict) { [verdict.score] } else { [] }
 }
 
+// Whether `now` is the sitting `was`, at the same point or a later one.
+pub spec fn follows(was: App, now: App) -> Bool {
+  if now.earlier.size == was.earlier.size {
+    now.earlier == was.earlier and game.follows(was.game, now.game)
+  } else {
+    now.earlier.size > was.earlier.size and now.earlier[..scores(was).size] == scores(was)
+  }
+}
+
 pub fn App.new(take first: Game) -> App {
   claim identical(result, App { game: first, dialog: :briefing })
 

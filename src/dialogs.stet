@@ -1,12 +1,15 @@
 // The dialogs that cover the table, and their keys.
 import extra/term_ui as ui
-import ./app { App }
+import ./app { App, follows }
 import ./briefing
 import ./paint
 import ./report
 import ./sigma
 
 pub fn show(edit app: App) {
+  claim follows(old app, app)
+  claim every App.open_box(done) returned _ { follows(done, app) }
+
   current = app.dialog else return
   match current {
     :briefing => show_briefing(edit app)
@@ -30,6 +33,8 @@ fn keys(hints: Str) {
 }
 
 fn show_briefing(edit app: App) {
+  claim follows(old app, app)
+
   dialog("Before Opening the Box", () => {
     briefing.show(app.game.desk.hunt)
     keys("Enter go to the table  q quit")
@@ -40,6 +45,8 @@ fn show_briefing(edit app: App) {
 }
 
 fn confirm_opening(edit app: App) {
+  claim follows(old app, app)
+  claim every App.open_box(done) returned _ { follows(done, app) }
   claim before App.open_box(_) { last ui.is_pressed(:char('y')) returned true }
 
   dialog("Open the box?", () => {
@@ -53,8 +60,12 @@ fn confirm_opening(edit app: App) {
 }
 
 fn show_report(edit app: App) {
+  claim follows(old app, app)
+
   seed = app.game.revealed_seed() else panic("a report follows a decision")
   dialog("The verdict on seed {seed}", () => {
+    invariant follows(old app, app)
+
     :judged(opening, verdict) = app.game.desk.stage else panic("a report follows a decision")
     report.show(app.game.desk, opening, verdict)
     keys("Enter look inside the box  n next hunt  q quit")

@@ -1,7 +1,7 @@
 // What the screen shows, and what each key does.
 import extra/term_ui as ui
 import extra/tui { Frame }
-import ./app { App }
+import ./app { App, follows }
 import ./counts
 import ./dialogs
 import ./paint
@@ -25,6 +25,12 @@ const plot_top = summary_top + summary_view.height
 
 // This runs again after every key or timer, so the state only changes inside a handler.
 pub fn show(edit app: App) {
+  // No handler takes anything back, or tries it out on a copy that it then throws away.
+  claim follows(old app, app)
+  claim every App.buy_practice(done) returned _ { follows(done, app) }
+  claim every App.open_box(done) returned _ { follows(done, app) }
+  claim every App.decide(done, _) returned _ { follows(done, app) }
+
   if is_typed('q') { ui.quit() }
   ui.with_size((columns, rows) => {
     if columns < paint.width or rows < paint.min_height {
@@ -55,11 +61,15 @@ pub fn show(edit app: App) {
 fn is_typed(key: Char) -> Bool { ui.is_pressed(:char(key)) }
 
 fn cursor_keys(edit app: App) {
+  claim follows(old app, app)
+
   if ui.is_pressed(:up) or is_typed('k') { app.move_cursor(-1) }
   if ui.is_pressed(:down) or is_typed('j') { app.move_cursor(1) }
 }
 
 fn limit_keys(edit app: App) {
+  claim follows(old app, app)
+
   if ui.is_pressed(:tab) or is_typed(' ') { app.switch_side() }
   if ui.is_pressed(:left) or is_typed('h') { app.move_limit(-1) }
   if ui.is_pressed(:right) or is_typed('l') { app.move_limit(1) }
@@ -69,6 +79,8 @@ fn limit_keys(edit app: App) {
 }
 
 fn sealed_keys(edit app: App) {
+  claim follows(old app, app)
+  claim every App.buy_practice(done) returned _ { follows(done, app) }
   claim before App.buy_practice(_) {
     last is_typed('m') returned true and App.buy_practice never called
   }
@@ -78,6 +90,8 @@ fn sealed_keys(edit app: App) {
 }
 
 fn opened_keys(edit app: App) {
+  claim follows(old app, app)
+  claim every App.decide(done, _) returned _ { follows(done, app) }
   claim before App.decide(deciding, decision) {
     deciding.uncounted == 0
       and last is_typed(if decision is :claim_it { 'c' } else { 'w' }) returned true
@@ -93,6 +107,8 @@ fn opened_keys(edit app: App) {
 }
 
 fn judged_keys(edit app: App) {
+  claim follows(old app, app)
+
   if is_typed('f') and app.game.desk.stage.opening() is some(opening) { app.load(opening.frozen) }
   if is_typed('p') { app.load(app.game.desk.hunt.par) }
   if is_typed('r') { app.dialog = :report }
