@@ -51,7 +51,7 @@ These hold for calls that return. Each says where its proof stops.
 - Every hunt has a table whose reach, as the game works it out, is at least 5σ. The particle is made commoner until that holds, so the rule is checked as each hunt is made. That this ends, and that real boxes bear it out, are only tested.
 
 **Practice**
-- Computing time is spent only when you press m and can pay. You have just the amount of practice data that you paid for, and none is lost or replaced.
+- Computing time is spent only when you press m and can pay. You have just the amount of practice data that you paid for, and none is lost or replaced. Only a game can make or double a practice sample.
 - The result after m comes from the collisions that were just added, and from no others. The forecast's arithmetic and the wording are only tested.
 
 ## What's only tested

@@ -7,6 +7,9 @@ limits src/main.stet
   // Nothing but the start of a game makes a box, so no hunt or practice sample can consult one.
   only src/game may use src/experiment.Experiment.run
 
+  // Practice data only comes through a game, which charges for it.
+  only src/game may use src/practice.Practice.new, src/practice.Practice.double
+
   // A new function in src/game could see into the box, so it has to be named here to be called.
   only src/game may use src/game.stet except src/game.Game.new, src/game.Game.act, src/game.Game.revealed_seed, src/game.Desk.forecast, src/game.Stage.opening
   only src/main, src/app may use src/game.Game.new

@@ -100,8 +100,13 @@ pub fn App.buy_practice(edit self) {
   claim before Game.act(_, action) { action is :buy_practice }
   claim Game.act.calls.size <= 1
 
-  // The notice sets the old forecast beside one from just the collisions that were added.
+  // A player who asks and can pay is charged the price.
   spec was = old @game.desk
+  claim if was.stage is :sealed and was.practice.price() is some(hours) {
+    @game.desk.practice.hours_spent == was.practice.hours_spent + hours
+  }
+
+  // The notice sets the old forecast beside one from just the collisions that were added.
   claim if was.stage is :sealed and was.practice.price() is not none {
     added_signal = @game.desk.practice.signal[was.practice.signal.size..]
     added_background = @game.desk.practice.background[was.practice.background.size..]

@@ -58,7 +58,11 @@ pub fn show(edit app: App) {
   })
 }
 
-fn is_typed(key: Char) -> Bool { ui.is_pressed(:char(key)) }
+fn is_typed(key: Char) -> Bool {
+  claim last ui.is_pressed(:char(key), :plain) returned pressed and result == pressed
+
+  ui.is_pressed(:char(key))
+}
 
 fn cursor_keys(edit app: App) {
   claim follows(old app, app)
