@@ -1,8 +1,7 @@
 # Notes
 
 ## Open questions
-- **What does a row count?** The spec has each row show what survives, and says that counts don't depend on the order of the limits. A running total down the table would depend on it. So a row shows what survives that row alone and what survives all the other rows, and the last line shows what survives them all.
-- **May the table be edited after opening?** The spec only says that edits can't change the score. The table is locked from the opening to the decision, since tuning on the real sample would inform the decision. Afterward it can be edited again, for no points.
+None.
 
 ## Rules that must always hold
 1. What's in the box is settled at the start, and nothing that I do changes it.
@@ -13,17 +12,31 @@
 6. Claiming a particle that isn't there always loses points, and a wrong decision never scores more than the right one.
 7. Every hunt can be won: some table is good enough to expect five sigma from the particle.
 8. My total counts every hunt of the sitting, once.
+9. A fair test counts every practice collision that I bought after saving that page, and none that I had before.
+10. A page gives me back exactly the table that I saved.
+11. The notebook tells me nothing about a sealed box, and changes neither the box nor a score.
 
 ## Other rules
 - Readings and limits are whole steps on a scale of 61. A reading that's right on a limit is kept, and a limit stops at its row's other end.
+- A row shows what survives that row alone and what survives all the other rows, and the last line shows what survives them all.
+- The table is locked from the opening to the decision. Afterward it can be edited again, for no points.
 - The particle exists in half of all hunts. The numbers of signal and background collisions in a box vary as Poisson counts do.
 - In each hunt the particle differs from the background in mass and three other measurements. The other two are decoys.
 - Practice starts with 50 signal and 1,000 background collisions. Doubling it costs 1, 2, 4, 8 and then 16 hours, out of 31 for each hunt.
 - If no practice background survives, the forecast supposes that half a collision did. A forecast that rests on fewer than ten gets a warning.
 - A forecast's ± is one standard deviation of its error, from the practice sample's size alone. It supposes that at least one practice collision passes and one fails, and leaves out the box's own luck.
-- Significance is the Poisson likelihood ratio, rounded to a tenth. It leaves out the forecast's uncertainty, which is shown beside it for the player to weigh. Below zero it earns no points, and costs none.
+- Significance, other than the fair σ, is the Poisson likelihood ratio, rounded to a tenth. It leaves out the forecast's uncertainty, which is shown beside it for the player to weigh. Below zero it earns no points, and costs none.
 - A number with ~ is practice background scaled to the size of the box, and not a count.
 - The opened box shows no labels, and takes no decision until it has been counted. Which collisions were signal is revealed with the verdict.
+- From the opening to the decision, the plot's two panels have one scale: a bar's height stands for the same number of the box's collisions in both. Each panel's "max" is its own tallest bar.
+- Each hunt starts with nine empty, numbered pages. A table is saved on the lowest free page, unless it's already on one, which then keeps its test, or none is free. The screen says which of these happened.
+- An m that buys data first saves the table in the same way, and still buys if the notebook is full. An m that buys nothing saves nothing.
+- Deleting a page leaves the others their numbers, and a table that's saved again starts afresh. Editing the table never changes a page.
+- A page's test sample is all the practice data bought since it was saved, and until there is some the page is untested. Its fair forecast follows the usual forecast's rules, on that sample alone.
+- The notebook hides the table and the plot, and opens at page 1. It lists each page's promise on all the practice data, what passes of its test sample and its fair promise, and shows the picked page's limits. Enter and d do nothing on an empty page.
+- A table has a fair test when its limits are exactly a tested page's. The question before opening gives its fair promise, with the warning if that rests on fewer than ten. The counted box gets its fair forecast and fair σ, and the report its fair background, promise and σ. Otherwise each says "untested".
+- If n collisions pass in the box, k pass of the test sample's background, and t is that background's size over 4,000, the fair σ is √(2n·ln(n(1+t)/(n+k)) + 2k·ln(k(1+t)/(t(n+k)))). It's rounded to a tenth, and negative when n·t < k. A term whose count is zero is zero.
+- From the opening on, nothing is saved or deleted. Until the decision, the notebook can be read but not loaded from, and shows nothing from the box. Afterward each page also shows its true reach, and can be loaded, for no points.
 - The seed decides the box, so it's only shown with the verdict. Each later hunt gets a random one.
 - A seed is a 32-bit number for the hunt, a dash, and a 64-bit number for the box. `--seed` also takes the first alone, and always gives it the same box.
 - A hunt has to be judged before the next starts. The total lasts for one sitting, nothing is saved, and q quits without asking.
