@@ -4,6 +4,7 @@ import ./collision { Collision }
 import ./experiment { Experiment }
 import ./forecast { Forecast }
 import ./hunt { Hunt }
+import ./notebook { Notebook, Slot }
 import ./practice { Practice }
 import ./scoring { Decision }
 import ./seed { Seed }
@@ -11,7 +12,13 @@ import ./selection { Limit, Selection }
 import ./verdict { Verdict, judge }
 
 // Everything that the player may know.
-pub data Desk { hunt: Hunt, practice: Practice, selection: Selection, stage: Stage }
+pub data Desk {
+  hunt: Hunt,
+  practice: Practice,
+  selection: Selection,
+  notebook: Notebook,
+  stage: Stage,
+}
 
 pub fn Desk.forecast(self) -> Forecast {
   forecast.of(@hunt, @practice.signal, @practice.background, @selection)
@@ -32,7 +39,7 @@ pub fn Stage.opening(self) -> Opening? {
   }
 }
 
-pub type Action = set(Limit) | buy_practice | open | decide(Decision)
+pub type Action = set(Limit) | save | delete(Slot) | buy_practice | open | decide(Decision)
 
 // The seed is as secret as the box, which could be made again from it.
 pub type Game { pub readonly desk: Desk, box: Experiment, seed: Seed }
@@ -53,6 +60,10 @@ pub type Game { pub readonly desk: Desk, box: Experiment, seed: Seed }
       @desk.stage.opening() == opening and identical(@desk.practice, old @desk.practice)
     }
   }
+  // From the opening on, nothing is saved or deleted.
+  claim every method {
+    if old @desk.stage is not :sealed { @desk.notebook == old @desk.notebook }
+  }
   // A verdict is final.
   claim every method {
     if old @desk.stage is :judged(_, _) { identical(@desk.stage, old @desk.stage) }
@@ -67,6 +78,7 @@ pub spec fn follows(was: Game, now: Game) -> Bool {
     and now.seed == was.seed
     and identical(now.desk.hunt, was.desk.hunt)
     and keeps_data(was.desk.practice, now.desk.practice)
+    and (was.desk.stage is :sealed or now.desk.notebook == was.desk.notebook)
     and match was.desk.stage {
       :sealed => true
       :opened(opening) =>
@@ -102,6 +114,7 @@ pub fn Game.new(seed: Seed) -> Game {
     hunt: drawn.hunt,
     practice: Practice.new(drawn.hunt.theory, drawn.practice_seed),
     selection: Selection.new(),
+    notebook: Notebook.new(),
     stage: :sealed,
   })
 
@@ -133,9 +146,23 @@ pub fn Game.sealing(
   take box: Experiment,
   seed: Seed,
 ) -> Game {
-  claim identical(result.desk, Desk { hunt, practice, selection: Selection.new(), stage: :sealed })
+  claim identical(result.desk, Desk {
+    hunt,
+    practice,
+    selection: Selection.new(),
+    notebook: Notebook.new(),
+    stage: :sealed,
+  })
 
-  Game { desk: Desk { hunt, practice, selection: Selection.new(), stage: :sealed }, box, seed }
+  desk = Desk {
+    hunt,
+    practice,
+    selection: Selection.new(),
+    notebook: Notebook.new(),
+    stage: :sealed,
+  }
+
+  Game { desk, box, seed }
 }
 
 // The seed comes out with the verdict, so that a hunt can be played again.
@@ -173,6 +200,16 @@ pub fn Game.act(edit self, action: Action) {
 
   claim @desk.practice.hours_spent == old @desk.practice.hours_spent + (price else 0)
 
+  // A purchase saves the table first, and only saving and deleting change the notebook.
+  spec was = old @desk
+  claim if price is not none or (was.stage is :sealed and action is :save) {
+    notebook.is_saving(was.notebook, @desk.notebook, was.selection, was.practice)
+  } else if was.stage is :sealed and action is :delete(slot) {
+    notebook.is_deleting(was.notebook, @desk.notebook, slot)
+  } else {
+    @desk.notebook == was.notebook
+  }
+
   // The decision is all that can follow, so no edit can inform it.
   claim if old @desk.stage is :opened(_) {
     if action is :decide(decision) {
@@ -184,7 +221,12 @@ pub fn Game.act(edit self, action: Action) {
 
   match (@desk.stage, action) {
     (:sealed | :judged(_, _), :set(limit)) => @desk.selection = @desk.selection.replacing(limit)
-    (:sealed, :buy_practice) => @desk.practice.double(@desk.hunt.theory)
+    (:sealed, :save) => @desk.notebook.save(@desk.selection, @desk.practice)
+    (:sealed, :delete(slot)) => @desk.notebook.delete(slot)
+    (:sealed, :buy_practice) if @desk.practice.price() is not none => {
+      @desk.notebook.save(@desk.selection, @desk.practice)
+      @desk.practice.double(@desk.hunt.theory)
+    }
     (:sealed, :open) =>
       @desk.stage = :opened(Opening { frozen: @desk.selection, recorded: @box.recorded })
     (:opened(opening), :decide(decision)) => {

@@ -115,3 +115,50 @@ test "whatever follows the opening, only the first decision bears on the verdict
 test "the table can be edited again after the verdict" {
   expect after([:open, :decide(:withhold), :set(window)]).desk.selection.limit(:mass) == window
 }
+
+// Each page as its table's lowest mass and the hours spent before it was saved, or "-".
+fn contents(actions: [Action]) -> Text {
+  after(actions).desk.notebook.pages
+    .map(page => if page is some(kept) {
+      "{kept.selection.limit(:mass).low}@{kept.saved_at}"
+    } else {
+      "-"
+    })
+    .join(" ")
+}
+
+fn from(low: u8) -> Action { :set(Limit { measure: :mass, low }) }
+
+test "a table goes on the lowest free page, and the others keep their numbers" {
+  three: List<Action> = [from(1), :save, from(2), :save, from(3), :save, from(4)]
+  expect contents([]) == "- - - - - - - - -"
+  expect contents(three) == "1@0 2@0 3@0 - - - - - -"
+  expect contents(three + [:delete(1), :delete(0), :delete(8)]) == "- - 3@0 - - - - - -"
+  expect contents(three + [:delete(1), :delete(0), :save]) == "4@0 - 3@0 - - - - - -"
+}
+
+test "a saved table keeps its page and its date, until it's deleted" {
+  kept: List<Action> = [from(1), :save, from(2), :buy_practice, :delete(0)]
+  expect contents(kept + [:save, :buy_practice]) == "- 2@0 - - - - - - -"
+  expect contents(kept + [:delete(1), :save]) == "2@1 - - - - - - - -"
+}
+
+test "a purchase that's refused saves nothing" {
+  spent = List<Action>.filled(5, :buy_practice)
+  expect contents(spent + [from(1), :buy_practice]) == "0@0 - - - - - - - -"
+  expect contents(spent + [from(1), :save]) == "0@0 1@31 - - - - - - -"
+}
+
+test "a full notebook takes no more, and doesn't stop a purchase" {
+  var actions = List<Action>()
+  for low in 1..=10 { actions.extend([from(u8(low)), :save]) }
+  actions.push(:buy_practice)
+  expect contents(actions) == "1@0 2@0 3@0 4@0 5@0 6@0 7@0 8@0 9@0"
+  expect after(actions).desk.practice.hours_spent == 1
+}
+
+test "from the opening on, nothing is saved or deleted" {
+  var actions: List<Action> = [:save, from(1), :open]
+  if each(false, true) { actions.push(:decide(:withhold)) }
+  expect contents(actions + [each(:save, :delete(0), :buy_practice)]) == "0@0 - - - - - - - -"
+}
