@@ -2,6 +2,7 @@
 import ./collision { Measure, measure_count }
 import ./forecast
 import ./game { Game }
+import ./notebook { Place }
 import ./scoring { Decision }
 import ./seed { Seed }
 import ./selection { Limit, Selection, Side }
@@ -18,6 +19,8 @@ pub type App {
   pub readonly side: Side = :lower,
   // What came of the last thing that the player did, until they next edit the table.
   pub readonly notice: Text = "",
+  // Where the table went, if that last thing was to save it or to buy data.
+  pub readonly saved: Place? = none,
   pub dialog: Dialog? = none,
   // For suspense, an opened box is counted a little at a time. This many collisions are left.
   pub readonly uncounted: Size = 0,
@@ -92,7 +95,28 @@ fn App.set_limit(edit self, limit: Limit) {
   claim before Game.act(_, action) { action == :set(limit) }
 
   @game.act(:set(limit))
-  @notice = if @game.desk.stage is :opened(_) { "The table is frozen." } else { "" }
+  @announce(if @game.desk.stage is :opened(_) { "The table is frozen." } else { "" })
+}
+
+// Replaces all that was said about the last thing that the player did.
+fn App.announce(edit self, take notice: Text, saved: Place? = none) {
+  @notice = notice
+  @saved = saved
+}
+
+pub fn App.save_table(edit self) {
+  claim before Game.act(_, action) { action is :save }
+
+  // The table is saved, and the player is told where it went.
+  spec was = old @game.desk
+  claim @saved == was.notebook.place_for(was.selection)
+  claim if was.stage is :sealed {
+    notebook.is_saving(was.notebook, @game.desk.notebook, was.selection, was.practice)
+  }
+
+  place = @game.desk.notebook.place_for(@game.desk.selection)
+  @game.act(:save)
+  @announce("", saved: place)
 }
 
 // The table hasn't been tuned on the new half of the data, so that half is a fair test of it.
@@ -114,13 +138,20 @@ pub fn App.buy_practice(edit self) {
     @notice == test_result(was.forecast().promise(), tested.promise())
   }
 
+  // The table is saved first, as it would be by `save_table`.
+  claim if was.stage is :sealed and was.practice.price() is not none {
+    @saved == was.notebook.place_for(was.selection)
+      and notebook.is_saving(was.notebook, @game.desk.notebook, was.selection, was.practice)
+  }
+
   if @game.desk.practice.price() is none {
-    @notice = "There's no computing time left."
+    @announce("There's no computing time left.")
     return
   }
 
   promised = @game.desk.forecast().promise()
   (signal, background) = (@game.desk.practice.signal.size, @game.desk.practice.background.size)
+  place = @game.desk.notebook.place_for(@game.desk.selection)
   @game.act(:buy_practice)
 
   desk = @game.desk
@@ -130,7 +161,7 @@ pub fn App.buy_practice(edit self) {
     desk.practice.background[background..],
     desk.selection,
   )
-  @notice = test_result(promised, fresh.promise())
+  @announce(test_result(promised, fresh.promise()), saved: place)
 }
 
 fn test_result(promised: Tenths, fresh: Tenths) -> Text {
@@ -146,7 +177,7 @@ pub fn App.open_box(edit self) {
   :opened(opening) = @game.desk.stage else panic("a sealed box always opens")
   @uncounted = opening.recorded.size
   @dialog = none
-  @notice.clear()
+  @announce("")
 }
 
 pub fn App.count_more(edit self, collisions: Size) { @uncounted -= min(@uncounted, collisions) }
@@ -159,7 +190,7 @@ pub fn App.decide(edit self, decision: Decision) {
 
   @game.act(:decide(decision))
   @dialog = :report
-  @notice.clear()
+  @announce("")
 }
 
 // Fills in the whole table, to see in hindsight how it would have done.

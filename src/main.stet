@@ -12,7 +12,14 @@ import ./view
 
 // A game can be copied, and a copy's box is the same box. So no game may be opened or judged except
 // in answer to the player's key. Each function that's listed here claims what it does with that.
-claim never uses Game.act except [App.set_limit, App.buy_practice, App.open_box, App.decide]
+claim never uses Game.act except [
+  App.set_limit,
+  App.save_table,
+  App.buy_practice,
+  App.open_box,
+  App.decide,
+]
+
 claim never uses App.open_box except [dialogs.confirm_opening]
 claim never uses App.decide except [view.opened_keys]
 

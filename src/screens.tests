@@ -137,8 +137,9 @@ fn expect_samples(screen: Str, app: App, columns: (Column, Column)) {
     == "Pass every row {first.passing(limits)} {second.passing(limits)}"
 
   // On 24 rows, these are the lines that the two plots have.
+  end = if app.game.desk.stage is :sealed { 19 } else { 20 }
   expect_plot(screen.lines()[13..16], app, first)
-  expect_plot(screen.lines()[16..20], app, second)
+  expect_plot(screen.lines()[16..end], app, second)
 }
 
 fn expect_plot(lines: [Str], app: App, column: Column) {

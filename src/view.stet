@@ -4,6 +4,7 @@ import extra/tui { Frame }
 import ./app { App, follows }
 import ./counts
 import ./dialogs
+import ./notebook { Place }
 import ./paint
 import ./plot_view
 import ./practice
@@ -89,6 +90,7 @@ fn sealed_keys(edit app: App) {
     last is_typed('m') returned true and App.buy_practice never called
   }
 
+  if is_typed('s') { app.save_table() }
   if is_typed('m') { app.buy_practice() }
   if is_typed('o') { app.dialog = :confirm_opening }
 }
@@ -140,16 +142,38 @@ fn draw(edit frame: Frame, app: App) {
     }
   }
 
-  frame.put(1, notice_row(frame), app.notice, paint.warning)
-  frame.put_row(1, notice_row(frame) + 1, paint.key_runs(key_hints(app)))
+  draw_footer(edit frame, app)
 }
 
-fn notice_row(frame: Frame) -> Int { min(frame.rows, paint.max_height) - 2 }
+// While the box is sealed, the notebook's keys have a row between the notice and the other keys.
+fn notice_row(frame: Frame, app: App) -> Int {
+  last_row(frame) - if app.game.desk.stage is :sealed { 2 } else { 1 }
+}
+
+fn last_row(frame: Frame) -> Int { min(frame.rows, paint.max_height) - 1 }
+
+fn draw_footer(edit frame: Frame, app: App) {
+  frame.put(1, notice_row(frame, app), app.notice, paint.warning)
+  if app.game.desk.stage is :sealed {
+    frame.put_row(1, last_row(frame) - 1, paint.key_runs("s save"))
+    if app.saved is some(place) { frame.append("  {saving_notice(place)}", paint.warning) }
+  }
+
+  frame.put_row(1, last_row(frame), paint.key_runs(key_hints(app)))
+}
+
+fn saving_notice(place: Place) -> Text {
+  match place {
+    :free(slot) => "Saved on page {slot + 1}."
+    :already_on(slot) => "This table is already on page {slot + 1}."
+    :full => "No page is free, so the table wasn't saved."
+  }
+}
 
 fn draw_samples(edit frame: Frame, app: App, samples: Sheet) {
   limits = app.game.desk.selection
   table_view.draw(edit frame, table_top, samples, limits, app.measure, app.side)
-  plot_height = notice_row(frame) - plot_top
+  plot_height = notice_row(frame, app) - plot_top
   plot_view.draw(edit frame, plot_top, plot_height, samples, limits, app.measure, app.side)
 }
 

@@ -29,7 +29,7 @@ test "x clears only the row that the cursor is on" {
 test "a window that's too small says so, and takes no key but q" {
   var player = Player.new()
   player.session.resize(each((79, 24), (80, 23)))
-  for key in ["L", "j", "\t", "m", "o", "y", "?"] {
+  for key in ["L", "j", "\t", "m", "s", "o", "y", "?"] {
     expect player.press(key).contains("at least 80 by 24") and player.app == Player.new().app
   }
 
@@ -72,7 +72,7 @@ test "the bars are in color for just the readings that are kept" {
   _ = player.press("mmmLL\tHHH")
 
   // This is the foot of the background's plot, which has a bar at every mass.
-  runs = player.frame().runs()[19]
+  runs = player.frame().runs()[18]
   widths = runs
     .filter(run => [paint.rejected, paint.background].has(run.style))
     .map(run => (run.style, run.text.char_count()))
