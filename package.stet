@@ -11,6 +11,6 @@ limits src/main.stet
   only src/game may use src/practice.Practice.new, src/practice.Practice.double
 
   // A new function in src/game could see into the box, so it has to be named here to be called.
-  only src/game may use src/game.stet except src/game.Game.new, src/game.Game.act, src/game.Game.revealed_seed, src/game.Desk.forecast, src/game.Stage.opening
+  only src/game may use src/game.stet except src/game.Game.new, src/game.Game.act, src/game.Game.revealed_seed, src/game.Desk.forecast, src/game.Desk.fair_test, src/game.Stage.opening
   only src/main, src/app may use src/game.Game.new
   only src/main may use src/app.App.new

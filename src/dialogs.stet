@@ -2,6 +2,7 @@
 import extra/term_ui as ui
 import ./app { App, follows }
 import ./briefing
+import ./fair_test { FairTest }
 import ./paint
 import ./report
 import ./sigma
@@ -53,10 +54,22 @@ fn confirm_opening(edit app: App) {
     ui.text(
       "Your table promises {sigma.label(app.game.desk.forecast().promise())}. Opening the box freezes it, and there's no second try."
     )
+    ui.label("")
+    show_fair_promise(app.game.desk.fair_test(app.game.desk.selection))
     keys("y open it  Esc keep tuning")
     if ui.is_pressed(:char('y')) { app.open_box() }
     if ui.is_pressed(:escape) or ui.is_pressed(:char('n')) { app.dialog = none }
   })
+}
+
+fn show_fair_promise(tested: FairTest?) {
+  fair = tested else return ui.label(
+    "This table is untested, so that promise may be far too good.",
+    style: paint.warning,
+  )
+
+  ui.label("Its fair promise is {sigma.label(fair.forecast.promise())}.")
+  if fair.forecast.warning() is some(warning) { ui.label("That {warning}.", style: paint.warning) }
 }
 
 fn show_report(edit app: App) {

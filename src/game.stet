@@ -2,6 +2,7 @@
 import random
 import ./collision { Collision }
 import ./experiment { Experiment }
+import ./fair_test { FairTest }
 import ./forecast { Forecast }
 import ./hunt { Hunt }
 import ./notebook { Notebook, Slot }
@@ -22,6 +23,20 @@ pub data Desk {
 
 pub fn Desk.forecast(self) -> Forecast {
   forecast.of(@hunt, @practice.signal, @practice.background, @selection)
+}
+
+// A table has a fair test if its limits are exactly those of a tested page.
+pub fn Desk.fair_test(self, selection: Selection) -> FairTest? {
+  claim every kept in @notebook.pages {
+    if kept is some(page) and page.selection == selection {
+      identical(result, fair_test.of(@hunt, @practice, page))
+    }
+  }
+
+  claim result is none or @notebook.pages.any(page => page?.selection == selection)
+
+  :already_on(slot) = @notebook.place_for(selection) else return none
+  fair_test.of(@hunt, @practice, @notebook.pages[slot] else panic("the table is on that page"))
 }
 
 pub type Stage = sealed | opened(Opening) | judged(Opening, Verdict)

@@ -1,5 +1,31 @@
 // Plays with the notebook, through the keys.
+import ./game { Game }
 import ./player { Player, line_with, screen_after }
+import ./seed { Seed }
+import ./selection { Limit, Selection }
+
+// A player at the start of a hunt, whose table has these limits and no others.
+fn starting(seed: u32, limits: [Limit]) -> Player {
+  var player = Player.at_table(Game.new(Seed { hunt: seed })), selection = Selection.new()
+  for limit in limits { selection = selection.replacing(limit) }
+  player.app.load(selection)
+  player
+}
+
+// Mass 174 to 192 GeV, Angle 0° to 102°, Tracks 42 to 62 and Flight path 170 to 400 µm.
+const table_a = [
+  Limit { measure: :mass, low: 37, high: 46 },
+  Limit { measure: :angle, high: 34 },
+  Limit { measure: :tracks, low: 40 },
+  Limit { measure: :flight, low: 17, high: 40 },
+]
+
+// Page 1 has table A, after two purchases. Page 2 has A with Flight path cleared, after one.
+fn with_two_pages() -> Player {
+  var player = starting(4, table_a)
+  _ = player.press("mkxmj")
+  player
+}
 
 test "s says where the table went, until the next edit" {
   var player = Player.new()
@@ -30,4 +56,25 @@ test "s does nothing from the opening on" {
   screen = player.press(keys)
   before = copy player.app
   expect player.press("s") == screen and player.app == before
+}
+
+test "the question before opening warns of a table that's unsaved, or saved and untested" {
+  var player = starting(4, table_a)
+  screen = player.press(each("o", "so", "mlso", "mlo"))
+  expect screen.contains("This table is untested") and not screen.contains("fair promise")
+}
+
+test "the question gives the fair promise of a tested page's table, however it was reached" {
+  var player = with_two_pages()
+  expect player.press("o").contains("Its fair promise is 4.4σ.")
+  screen = player.press("nkLLLll\tHHHHo")
+  expect screen.contains("Your table promises 5.8σ.") and screen.contains("fair promise is 5.2σ.")
+  expect not screen.contains("untested") and not screen.contains("That rests on")
+}
+
+test "a fair promise that rests on little says so" {
+  var player = starting(4, table_a)
+  screen = player.press("mo")
+  expect screen.contains("Its fair promise is 6.4σ.")
+  expect screen.contains("That rests on 3 practice collisions.")
 }

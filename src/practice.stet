@@ -57,6 +57,13 @@ pub fn Practice.double(edit self, theory: Theory) {
   @hours_spent += hours
 }
 
+// The signal and the background that have been added since `hours` had been spent.
+pub fn Practice.bought_since(self, hours: Hours) -> ([Collision], [Collision]) {
+  require hours <= @hours_spent
+
+  (@signal[batch_signal * (1 + hours)..], @background[batch_background * (1 + hours)..])
+}
+
 fn simulate_batches(
   theory: Theory,
   seed: u64,

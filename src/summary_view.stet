@@ -6,21 +6,13 @@ import ./sigma { Tenths }
 
 pub const height = 2
 
-// A forecast that rests on fewer practice collisions than this gets a warning.
-const thin_support = 10
-
 pub fn draw_forecast(edit frame: Frame, top: Int, forecast: Forecast) {
   frame.put(3, top, "Forecast for the box: ", paint.plain)
   frame.append("{forecast.signal.to_fixed(1)} signal", paint.signal)
   frame.append(" over ", paint.plain)
   frame.append("{with_uncertainty(forecast)} background", paint.background)
   draw_meter(edit frame, top + 1, forecast.promise())
-  if forecast.support < thin_support {
-    frame.append(
-      "  rests on {forecast.support.with_noun("practice collision", "practice collisions")}",
-      paint.warning,
-    )
-  }
+  if forecast.warning() is some(warning) { frame.append("  {warning}", paint.warning) }
 }
 
 // `count` is the real collisions that have passed so far, with `uncounted` still to be tried.
