@@ -3,10 +3,11 @@
 import ./collision { Collision }
 import ./counts
 import ./forecast { Forecast }
-import ./hunt { Hunt }
+import ./hunt { Hunt, box_background }
 import ./notebook { Page }
 import ./practice { Practice }
 import ./selection { Selection }
+import ./sigma { Tenths }
 
 pub data Tally { passed: Size, tried: Size }
 pub data FairTest { signal: Tally, background: Tally, forecast: Forecast }
@@ -26,4 +27,9 @@ pub fn of(hunt: Hunt, practice: Practice, page: Page) -> FairTest? {
 
 fn tally(sample: [Collision], selection: Selection) -> Tally {
   Tally { passed: counts.survivors(sample, selection.limits), tried: sample.size }
+}
+
+// The fair σ of a count from the box. Unlike a forecast's, it allows for the sample's size.
+pub fn FairTest.significance(self, count: Size) -> Tenths {
+  sigma.against_sample(count, @background.passed, F64(@background.tried) / F64(box_background))
 }

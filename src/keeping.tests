@@ -78,3 +78,40 @@ test "a fair promise that rests on little says so" {
   expect screen.contains("Its fair promise is 6.4σ.")
   expect screen.contains("That rests on 3 practice collisions.")
 }
+
+// Mass 164 to 180 GeV, Energy 130 to 300 GeV, Missing energy 42 to 114 GeV and Tracks 2 to 25.
+const table_c = [
+  Limit { measure: :mass, low: 32, high: 40 },
+  Limit { measure: :energy, low: 26 },
+  Limit { measure: :missing, low: 21, high: 57 },
+  Limit { measure: :tracks, high: 23 },
+]
+
+// Mass 100 to 100 GeV and Energy 300 to 300 GeV.
+const keeps_nothing = [Limit { measure: :mass, high: 0 }, Limit { measure: :energy, low: 60 }]
+
+test "the counted box adds the fair forecast and the fair σ to the usual figures" {
+  (start, keys, count, usual, fair) = each(
+    (starting(4, table_a), "s", 17, "4.8σ", "untested"),
+    (
+      starting(2, table_c),
+      "mmm",
+      48,
+      "6.0σ",
+      "27.1 signal over 16.0 ± 3.0 background. Fair σ: 4.7σ",
+    ),
+    (
+      starting(4, keeps_nothing),
+      "m",
+      0,
+      "-1.4σ",
+      "0.0 signal over 2.0 ± 4.0 background. Fair σ: 0.0σ",
+    ),
+  )
+  var player = start
+  expect not player.press("{keys}oy").contains("Fair")
+  screen = player.press("\r")
+  expect screen.contains("The box has {count}.")
+  expect line_with(screen, "if that background is right").starts_with("{usual} ")
+  expect line_with(screen, "Fair") == "Fair forecast: {fair}"
+}

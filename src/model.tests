@@ -22,8 +22,17 @@ pub fn tenths(count: F64, background: F64) -> Int {
   (10.0 * significance(count, background)).round().to_int() else panic("it's finite")
 }
 
-pub fn sigmas(count: F64, background: F64) -> Text {
-  "{(F64(tenths(count, background)) / 10.0).to_fixed(1)}σ"
+pub fn sigmas(count: F64, background: F64) -> Text { label(tenths(count, background)) }
+
+pub fn label(in_tenths: Int) -> Text { "{(F64(in_tenths) / 10.0).to_fixed(1)}σ" }
+
+// The fair σ, as NOTES.md writes it.
+pub fn fair_tenths(in_box: Int, in_sample: Int, t: F64) -> Int {
+  (n, k) = (F64(in_box), F64(in_sample))
+  first = if in_box == 0 { 0.0 } else { 2.0 * n * (n * (1.0 + t) / (n + k)).ln() }
+  second = if in_sample == 0 { 0.0 } else { 2.0 * k * (k * (1.0 + t) / (t * (n + k))).ln() }
+  size = (10.0 * (first + second).abs().sqrt()).round().to_int() else panic("it's finite")
+  if n * t < k { -size } else { size }
 }
 
 // How many collisions will pass in a box that has the particle.

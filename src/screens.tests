@@ -137,9 +137,14 @@ fn expect_samples(screen: Str, app: App, columns: (Column, Column)) {
     == "Pass every row {first.passing(limits)} {second.passing(limits)}"
 
   // On 24 rows, these are the lines that the two plots have.
-  end = if app.game.desk.stage is :sealed { 19 } else { 20 }
-  expect_plot(screen.lines()[13..16], app, first)
-  expect_plot(screen.lines()[16..end], app, second)
+  (top, middle, end) = match app.game.desk.stage {
+    :sealed => (13, 16, 19)
+    :opened(_) => (14, 17, 20)
+    :judged(_, _) => (13, 16, 20)
+  }
+
+  expect_plot(screen.lines()[top..middle], app, first)
+  expect_plot(screen.lines()[middle..end], app, second)
 }
 
 fn expect_plot(lines: [Str], app: App, column: Column) {

@@ -11,15 +11,30 @@ pub const discovery = 50
 pub fn exact(count: F64, background: F64) -> F64 {
   require count >= 0.0, background > 0.0
 
-  gain = if count == 0.0 { 0.0 } else { count * (count / background).ln() }
-
   // Rounding can leave this a hair below zero when the two are nearly equal.
-  size = max(2.0 * (gain - (count - background)), 0.0).sqrt()
+  size = max(2.0 * (gain(count, background) - (count - background)), 0.0).sqrt()
   if count < background { -size } else { size }
 }
 
-pub fn of(count: F64, background: F64) -> Tenths {
-  i32((exact(count, background) * 10.0).round().to_int() else panic("counts are finite"))
+pub fn of(count: F64, background: F64) -> Tenths { rounded(exact(count, background)) }
+
+// The same test, when the background is only known from `sampled`, which is the count in a sample
+// that's `ratio` times as large. Each count is set against its share of their total.
+pub fn against_sample(count: Size, sampled: Size, ratio: F64) -> Tenths {
+  require ratio > 0.0
+
+  (n, k) = (F64(count), F64(sampled))
+  share = (n + k) / (1.0 + ratio)
+  size = max(2.0 * (gain(n, share) + gain(k, ratio * share)), 0.0).sqrt()
+  rounded(if n * ratio < k { -size } else { size })
+}
+
+fn gain(count: F64, expected: F64) -> F64 {
+  if count == 0.0 { 0.0 } else { count * (count / expected).ln() }
+}
+
+fn rounded(sigmas: F64) -> Tenths {
+  i32((sigmas * 10.0).round().to_int() else panic("counts are finite"))
 }
 
 pub fn label(tenths: Tenths) -> Text {

@@ -1,16 +1,16 @@
-// Draws the two lines below the table, which say what its counts add up to.
+// Draws the lines below the table, which say what its counts add up to.
 import extra/tui { Frame, Style }
+import ./fair_test { FairTest }
 import ./forecast { Forecast }
 import ./paint
 import ./sigma { Tenths }
 
+// An open box has one more line, for its fair test.
 pub const height = 2
 
 pub fn draw_forecast(edit frame: Frame, top: Int, forecast: Forecast) {
   frame.put(3, top, "Forecast for the box: ", paint.plain)
-  frame.append("{forecast.signal.to_fixed(1)} signal", paint.signal)
-  frame.append(" over ", paint.plain)
-  frame.append("{with_uncertainty(forecast)} background", paint.background)
+  append_forecast(edit frame, forecast)
   draw_meter(edit frame, top + 1, forecast.promise())
   if forecast.warning() is some(warning) { frame.append("  {warning}", paint.warning) }
 }
@@ -31,6 +31,14 @@ pub fn draw_opening(edit frame: Frame, top: Int, forecast: Forecast, count: Size
   }
 }
 
+pub fn draw_fair_test(edit frame: Frame, row: Int, tested: FairTest?, count: Size) {
+  frame.put(3, row, "Fair forecast: ", paint.plain)
+  fair = tested else return frame.append("untested", paint.warning)
+  append_forecast(edit frame, fair.forecast)
+  frame.append(". Fair σ: ", paint.plain)
+  frame.append(sigma.label(fair.significance(count)), paint.strong)
+}
+
 pub fn draw_hindsight(edit frame: Frame, top: Int, reach: Tenths, is_frozen_table: Bool) {
   frame.put(
     3,
@@ -43,6 +51,12 @@ pub fn draw_hindsight(edit frame: Frame, top: Int, reach: Tenths, is_frozen_tabl
     "  true reach of {if is_frozen_table { "your frozen" } else { "this" }} table",
     paint.faint,
   )
+}
+
+fn append_forecast(edit frame: Frame, forecast: Forecast) {
+  frame.append("{forecast.signal.to_fixed(1)} signal", paint.signal)
+  frame.append(" over ", paint.plain)
+  frame.append("{with_uncertainty(forecast)} background", paint.background)
 }
 
 fn with_uncertainty(forecast: Forecast) -> Text {

@@ -22,7 +22,7 @@ const counted_per_beat = 50
 // The header has the first row, and the parts of the screen follow it in this order.
 const table_top = 1
 const summary_top = table_top + table_view.height
-const plot_top = summary_top + summary_view.height
+const summary_end = summary_top + summary_view.height
 
 // This runs again after every key or timer, so the state only changes inside a handler.
 pub fn show(edit app: App) {
@@ -134,6 +134,9 @@ fn draw(edit frame: Frame, app: App) {
       draw_samples(edit frame, app, sheet.of_opening(counted, desk.practice))
       passed = counts.survivors(counted, opening.frozen.limits)
       summary_view.draw_opening(edit frame, summary_top, desk.forecast(), passed, app.uncounted)
+      if app.uncounted == 0 {
+        summary_view.draw_fair_test(edit frame, summary_end, desk.fair_test(opening.frozen), passed)
+      }
     }
     :judged(opening, verdict) => {
       draw_samples(edit frame, app, sheet.of_truth(verdict.truth))
@@ -173,6 +176,7 @@ fn saving_notice(place: Place) -> Text {
 fn draw_samples(edit frame: Frame, app: App, samples: Sheet) {
   limits = app.game.desk.selection
   table_view.draw(edit frame, table_top, samples, limits, app.measure, app.side)
+  plot_top = summary_end + if app.game.desk.stage is :opened(_) { 1 } else { 0 }
   plot_height = notice_row(frame, app) - plot_top
   plot_view.draw(edit frame, plot_top, plot_height, samples, limits, app.measure, app.side)
 }
