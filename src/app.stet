@@ -1,14 +1,14 @@
 // The state of the interface, and what the player can do to it.
 import ./collision { Measure, measure_count }
 import ./forecast
-import ./game { Game }
-import ./notebook { Place }
+import ./game { Desk, Game }
+import ./notebook { Place, Slot, page_count }
 import ./scoring { Decision }
 import ./seed { Seed }
 import ./selection { Limit, Selection, Side }
 import ./sigma { Tenths }
 
-pub type Dialog = briefing | confirm_opening | report
+pub type Dialog = briefing | notebook | confirm_opening | report
 
 pub type App {
   pub readonly game: Game,
@@ -17,6 +17,8 @@ pub type App {
   // The cursor is on one end of one row.
   pub readonly measure: Measure = :mass,
   pub readonly side: Side = :lower,
+  // The page that's picked while the notebook is open.
+  pub readonly page: Slot = 0,
   // What came of the last thing that the player did, until they next edit the table.
   pub readonly notice: Text = "",
   // Where the table went, if that last thing was to save it or to buy data.
@@ -193,7 +195,44 @@ pub fn App.decide(edit self, decision: Decision) {
   @announce("")
 }
 
-// Fills in the whole table, to see in hindsight how it would have done.
+// Fills in the whole table.
 pub fn App.load(edit self, selection: Selection) {
+  claim if old @game.desk.stage is not :opened(_) { @game.desk.selection == selection }
+
   for limit in selection.limits { @set_limit(limit) }
+}
+
+pub fn App.open_notebook(edit self) {
+  @dialog = :notebook
+  @page = 0
+}
+
+// This wraps around, as the table's cursor does.
+pub fn App.turn_page(edit self, pages: i8) { @page = (@page + Int(pages)).floor_mod(page_count) }
+
+pub fn App.load_page(edit self) {
+  // A page gives back exactly its table, at any time but between the opening and the decision.
+  spec was = old @game.desk
+  claim if was.stage is not :opened(_) and was.notebook.pages[old @page] is some(page) {
+    identical(@game.desk, Desk { ..was, selection: page.selection })
+  } else {
+    identical(self, old self)
+  }
+
+  if @game.desk.stage is :opened(_) { return }
+  page = @game.desk.notebook.pages[@page] else return
+  @load(page.selection)
+  @dialog = none
+}
+
+pub fn App.delete_page(edit self) {
+  claim before Game.act(_, action) { action == :delete(old @page) }
+  claim if old @game.desk.stage is :sealed {
+    notebook.is_deleting(old @game.desk.notebook, @game.desk.notebook, old @page)
+  }
+
+  @game.act(:delete(@page))
+
+  // What was said about saving may no longer be true.
+  @saved = none
 }

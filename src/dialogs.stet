@@ -3,6 +3,7 @@ import extra/term_ui as ui
 import ./app { App, follows }
 import ./briefing
 import ./fair_test { FairTest }
+import ./notebook_view
 import ./paint
 import ./report
 import ./sigma
@@ -14,6 +15,7 @@ pub fn show(edit app: App) {
   current = app.dialog else return
   match current {
     :briefing => show_briefing(edit app)
+    :notebook => show_notebook(edit app)
     :confirm_opening => confirm_opening(edit app)
     :report => show_report(edit app)
   }
@@ -42,6 +44,27 @@ fn show_briefing(edit app: App) {
     if ui.is_pressed(:enter) or ui.is_pressed(:escape) or ui.is_pressed(:char('?')) {
       app.dialog = none
     }
+  })
+}
+
+fn show_notebook(edit app: App) {
+  claim follows(old app, app)
+
+  dialog("Notebook", () => {
+    invariant follows(old app, app)
+
+    notebook_view.show(app.game.desk, app.page)
+    keys(match app.game.desk.stage {
+      :sealed => "↑↓ page  Enter load  d delete  b close  q quit"
+      :opened(_) => "↑↓ page  b close  q quit"
+      :judged(_, _) => "↑↓ page  Enter load  b close  q quit"
+    })
+
+    if ui.is_pressed(:up) or ui.is_pressed(:char('k')) { app.turn_page(-1) }
+    if ui.is_pressed(:down) or ui.is_pressed(:char('j')) { app.turn_page(1) }
+    if ui.is_pressed(:enter) { app.load_page() }
+    if ui.is_pressed(:char('d')) { app.delete_page() }
+    if ui.is_pressed(:char('b')) or ui.is_pressed(:escape) { app.dialog = none }
   })
 }
 

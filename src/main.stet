@@ -15,6 +15,7 @@ import ./view
 claim never uses Game.act except [
   App.set_limit,
   App.save_table,
+  App.delete_page,
   App.buy_practice,
   App.open_box,
   App.decide,

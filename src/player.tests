@@ -64,3 +64,10 @@ pub fn line_with(screen: Str, text: Str) -> Text {
     else panic("no line has {text} in\n{screen}")
   line.words().list().join(" ")
 }
+
+// The lines inside a dialog's border that aren't blank, with each run of spaces made one.
+pub fn dialog_lines(screen: Str) -> List<Text> {
+  screen.lines()
+    .filter_map(line => line.split_text("│").get(1).map(inside => inside.words().list().join(" ")))
+    .filter(line => not line.is_empty())
+}

@@ -4,7 +4,7 @@ import ./collision { Collision, Measure }
 import ./experiment { Experiment }
 import ./game { Desk, Game }
 import ./model
-import ./player { Player, line_with }
+import ./player { Player, dialog_lines, line_with }
 import ./seed { Seed }
 import ./selection { Limit, Selection }
 
@@ -27,13 +27,6 @@ test "each doubling tests the table on the new half alone" {
     expect line_with(screen, "promised")
       == "Your table promised {was.promise()}. On the fresh data alone, it gives {fresh.promise()}."
   }
-}
-
-// The lines inside a dialog's border that aren't blank, with each run of spaces made one.
-fn dialog_lines(screen: Str) -> List<Text> {
-  screen.lines()
-    .filter_map(line => line.split_text("│").get(1).map(inside => inside.words().list().join(" ")))
-    .filter(line => not line.is_empty())
 }
 
 // The report that the rules call for, when this game's table was frozen after these hours.

@@ -61,7 +61,9 @@ test "no screen before the opening depends on the box" (choices: List<u8>, rows:
 
 test "no one key gives the box away, on the table or in a dialog" {
   var start = Worlds.new()
-  start.press(each("", "LLL\tHHjL", "LLLm", "{"L".repeat(12)}j{"L".repeat(12)}", "?", "Lo"))
+  start.press(
+    each("", "LLL\tHHjL", "LLLm", "{"L".repeat(12)}j{"L".repeat(12)}", "?", "Lo", "LmLsb", "LLmo")
+  )
   for event in start.keys_short_of_opening() {
     var worlds = copy start
     worlds.send(event)
@@ -116,4 +118,16 @@ test "a player who works out a hunt's number from the screen still can't tell wh
 
   expect screens.size == 1
   expect answers.size == 2
+}
+
+test "the notebook shows nothing from an open box, at any size" {
+  var worlds = Worlds.new()
+  size = each((80, 24), (120, 50))
+  keys = "LLmLsoy{each("", "\r")}b"
+  worlds.full.session.resize(size)
+  worlds.empty.session.resize(size)
+  _ = worlds.full.press(keys)
+  _ = worlds.empty.press(keys)
+  for key in ["j", "\r", "d", "k", "c", "w"] { worlds.press(key) }
+  worlds.wait(1s)
 }

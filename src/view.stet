@@ -41,6 +41,7 @@ pub fn show(edit app: App) {
     }
 
     if is_typed('?') { app.dialog = :briefing }
+    if is_typed('b') { app.open_notebook() }
     cursor_keys(edit app)
     limit_keys(edit app)
     match app.game.desk.stage {
@@ -124,6 +125,9 @@ fn judged_keys(edit app: App) {
 fn draw(edit frame: Frame, app: App) {
   desk = app.game.desk
   draw_header(edit frame, app)
+
+  // The notebook takes the table's place, so that nothing from the box shows around it.
+  if app.dialog == :notebook { return }
   match desk.stage {
     :sealed => {
       draw_samples(edit frame, app, sheet.of_practice(desk.practice))
@@ -158,7 +162,7 @@ fn last_row(frame: Frame) -> Int { min(frame.rows, paint.max_height) - 1 }
 fn draw_footer(edit frame: Frame, app: App) {
   frame.put(1, notice_row(frame, app), app.notice, paint.warning)
   if app.game.desk.stage is :sealed {
-    frame.put_row(1, last_row(frame) - 1, paint.key_runs("s save"))
+    frame.put_row(1, last_row(frame) - 1, paint.key_runs("s save  b notebook"))
     if app.saved is some(place) { frame.append("  {saving_notice(place)}", paint.warning) }
   }
 
@@ -206,7 +210,8 @@ fn key_hints(app: App) -> Text {
       "↑↓ row  ←→ move  Tab end  x clear  {more}o open  ? help  q quit"
     }
     :opened(_) if app.uncounted > 0 => "Enter skip ahead  q quit"
-    :opened(_) => "↑↓ row  c claim a discovery  w withhold the claim  ? help  q quit"
-    :judged(_, _) => "↑↓←→ edit  f your table  p par table  r report  n next hunt  q quit"
+    :opened(_) => "↑↓ row  c claim a discovery  w withhold the claim  b notebook  ? help  q quit"
+    :judged(_, _) =>
+      "↑↓←→ edit  f your table  p par table  b notebook  r report  n next hunt  q quit"
   }
 }

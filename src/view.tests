@@ -29,7 +29,7 @@ test "x clears only the row that the cursor is on" {
 test "a window that's too small says so, and takes no key but q" {
   var player = Player.new()
   player.session.resize(each((79, 24), (80, 23)))
-  for key in ["L", "j", "\t", "m", "s", "o", "y", "?"] {
+  for key in ["L", "j", "\t", "m", "s", "b", "o", "y", "?"] {
     expect player.press(key).contains("at least 80 by 24") and player.app == Player.new().app
   }
 
@@ -261,13 +261,13 @@ test "the total adds up every hunt of a long sitting" {
 
 test "q quits from anywhere" {
   var player = Player.new()
-  _ = player.press("{each("", "?", "o", "oy", "oy\r", "oy\rw", "oy\rw\r")}q")
+  _ = player.press("{each("", "?", "b", "o", "oy", "oy\r", "oy\rw", "oy\rw\r")}q")
   expect player.session.has_quit()
 }
 
 test "no keys break the screen, at any stage or size" (choices: List<u8>, columns: u8, rows: u8) {
   var player = Player.new()
-  _ = player.press(each("", "oy\r", "oy\rc\r"))
+  _ = player.press(each("", "mlsb", "oy\r", "mlsoyb", "oy\rc\r"))
   player.session.resize((70 + Int(columns) % 60, 20 + Int(rows) % 30))
   _ = player.press("")
   for choice in choices.first_items(15) {
