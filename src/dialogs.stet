@@ -104,7 +104,8 @@ fn show_report(edit app: App) {
 
     :judged(opening, verdict) = app.game.desk.stage else panic("a report follows a decision")
     report.show(app.game.desk, opening, verdict)
-    keys("Enter look inside the box  n next hunt  q quit")
+    keys("Enter look inside the box  b notebook  n next hunt  q quit")
+    if ui.is_pressed(:char('b')) { app.open_notebook() }
     if ui.is_pressed(:char('n')) { app.next_hunt() }
     if ui.is_pressed(:enter) or ui.is_pressed(:escape) { app.dialog = none }
   })

@@ -240,3 +240,37 @@ test "until the decision, the notebook can only be read" {
   _ = player.press("b")
   expect pages(edit player) == before
 }
+
+test "the report sets the fair test beside what practice said" {
+  var player = with_two_pages()
+  report = dialog_lines(player.press("b\roy\rw"))
+  expect report[2] == "practice said fair test the truth" and report.has("Score 470")
+  expect report[3].contains(" 18.7 ") and report[4].contains(" 5.8σ 5.2σ 5.0σ")
+  expect report[5].contains(" 0.5σ -0.3σ ")
+}
+
+test "an untested table's false claim, and a tested one's discovery" {
+  var fooled = starting(4, table_a), careful = starting(2, table_c)
+  report = dialog_lines(fooled.press("soy\rc"))
+  expect report.has("Score -500") and report[3..6].all(line => line.contains(" untested "))
+  expect dialog_lines(careful.press("mmmoy\rc")).has("Score 810")
+}
+
+test "after the verdict, each page shows its true reach, and loads for no points" {
+  var player = with_two_pages()
+  report = dialog_lines(player.press("b\roy\rw"))
+  judged: List<Text> = [
+    "1 5.8σ 85 of 150 14 of 3,000 5.2σ 5.0σ",
+    "2 4.9σ 62 of 100 18 of 2,000 4.4σ 4.0σ",
+  ]
+  expect pages(edit player) == judged
+
+  screen = player.press("bjd\r")
+  expect line_with(screen, "true reach of this table").starts_with("4.0σ ")
+  expect screen.contains("scored 470 · total 470") and screen.contains("n next hunt  q quit")
+  expect pages(edit player) == judged
+  expect dialog_lines(player.press("r")) == report
+
+  _ = player.press("n")
+  expect pages(edit player).is_empty()
+}

@@ -10,9 +10,10 @@ import ./selection { Limit }
 import ./sigma
 
 pub fn show(desk: Desk, picked: Slot) {
-  ui.label(columns(["", "promise on", "", "", "fair"]), style: paint.faint)
+  (over, under) = if desk.stage is :judged(_, _) { ("true", "reach") } else { ("", "") }
+  ui.label(columns(["", "promise on", "", "", "fair", over]), style: paint.faint)
   ui.label(
-    columns(["page", "all data", "test signal", "test background", "promise"]),
+    columns(["page", "all data", "test signal", "test background", "promise", under]),
     style: paint.faint,
   )
   for slot, page in desk.notebook.pages {
@@ -42,9 +43,19 @@ pub fn show(desk: Desk, picked: Slot) {
 
 fn figures(desk: Desk, page: Page) -> List<Text> {
   told = forecast.of(desk.hunt, desk.practice.signal, desk.practice.background, page.selection)
-  promise = sigma.label(told.promise())
-  fair = fair_test.of(desk.hunt, desk.practice, page) else return [promise, "", "", "untested"]
-  [promise, out_of(fair.signal), out_of(fair.background), sigma.label(fair.forecast.promise())]
+  var cells: List<Text> = [sigma.label(told.promise())]
+  cells.extend(match fair_test.of(desk.hunt, desk.practice, page) {
+    some(fair) => [
+      out_of(fair.signal),
+      out_of(fair.background),
+      sigma.label(fair.forecast.promise()),
+    ]
+    none => ["", "", "untested"]
+  })
+
+  // The true odds are kept back until the verdict.
+  if desk.stage is :judged(_, _) { cells.push(sigma.label(desk.hunt.reach(page.selection))) }
+  cells
 }
 
 fn out_of(tally: Tally) -> Text {
@@ -52,7 +63,7 @@ fn out_of(tally: Tally) -> Text {
 }
 
 // These have room for the largest test sample.
-const widths = [4, 12, 16, 18, 10]
+const widths = [4, 12, 16, 18, 10, 8]
 
 fn columns(cells: [Text]) -> Text {
   var line = ""

@@ -46,13 +46,14 @@ pub fn show(desk: Desk, opening: Opening, verdict: Verdict) {
   ui.label("")
 
   hours = verdict.facts.hours_spent
-  line(reason(verdict, outcome), "", signed(scoring.award(verdict.facts, verdict.decision)))
+  line(reason(verdict, outcome), "", "", signed(scoring.award(verdict.facts, verdict.decision)))
   line(
     "{hours.with_noun("hour", "hours")} of computing",
     "",
+    "",
     signed(-scoring.points_per_hour * hours),
   )
-  line("Score", "", "{verdict.score}", paint.strong)
+  line("Score", "", "", "{verdict.score}", paint.strong)
 }
 
 fn show_comparison(desk: Desk, opening: Opening, verdict: Verdict) {
@@ -65,26 +66,41 @@ fn show_comparison(desk: Desk, opening: Opening, verdict: Verdict) {
   )
   ui.label("")
 
-  line("", "practice said", "the truth", paint.faint)
+  (fair_background, fair_promise, fair_sigma) = match desk.fair_test(opening.frozen) {
+    some(fair) => (
+      fair.forecast.background.to_fixed(1),
+      sigma.label(fair.forecast.promise()),
+      sigma.label(fair.significance(signal + background)),
+    )
+    none => ("untested", "untested", "untested")
+  }
+
+  line("", "practice said", "fair test", "the truth", paint.faint)
   line(
     "Background to expect",
     told.background.to_fixed(1),
+    fair_background,
     desk.hunt.true_background(opening.frozen).to_fixed(1),
   )
   line(
     "Reach of your table (par is {sigma.label(desk.hunt.reach(desk.hunt.par))})",
     sigma.label(told.promise()),
+    fair_promise,
     sigma.label(verdict.facts.reach),
   )
   line(
     "Evidence in the box",
     sigma.label(told.apparent(signal + background)),
+    fair_sigma,
     sigma.label(verdict.facts.evidence),
   )
 }
 
-fn line(title: Str, middle: Str, right: Str, style: Style = paint.plain) {
-  ui.label("{title.pad_end(40)}{middle.pad_start(14)}{right.pad_start(14)}", style: style)
+fn line(title: Str, told: Str, fair: Str, truth: Str, style: Style = paint.plain) {
+  ui.label(
+    "{title.pad_end(35)}{told.pad_start(13)}{fair.pad_start(11)}{truth.pad_start(11)}",
+    style: style,
+  )
 }
 
 fn signed(points: Int) -> Text {

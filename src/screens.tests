@@ -29,7 +29,8 @@ test "each doubling tests the table on the new half alone" {
   }
 }
 
-// The report that the rules call for, when this game's table was frozen after these hours.
+// The report that the rules call for, when this game's table was frozen after these hours. It was
+// set before any of them were spent, so all but the free data is its test sample.
 fn report_for(desk: Desk, truth: Experiment, hours: Int, is_claimed: Bool) -> List<Text> {
   Desk { hunt, practice, selection, .. } = desk
   (name, limits) = (hunt.theory.name, selection.limits)
@@ -62,18 +63,27 @@ fn report_for(desk: Desk, truth: Experiment, hours: Int, is_claimed: Bool) -> Li
 
   signal = model.passing(truth.signal, limits)
   background = model.passing(truth.background, limits)
+  (fair_background, fair_promise, fair_sigma) = if hours == 0 {
+    ("untested", "untested", "untested")
+  } else {
+    tested = practice.background[1000..]
+    fair = model.expected(hunt.box_signal, practice.signal[50..], tested, limits)
+    tenths = model.fair_tenths(signal + background, model.passing(tested, limits), F64(hours) / 4.0)
+    (fair.background.to_fixed(1), fair.promise(), model.label(tenths))
+  }
+
   par = model.truly_expected(hunt, hunt.par.limits)
   [
     headline,
     "Your table kept {signal} signal and {background.with_commas()} background from the box.",
-    "practice said the truth",
-    "Background to expect {told.background.to_fixed(1)} {real.background.to_fixed(1)}",
-    "Reach of your table (par is {par.promise()}) {told.promise()} {real.promise()}",
-    "Evidence in the box {model.sigmas(count, told.background)} {evidence_label}",
+    "practice said fair test the truth",
+    "Background to expect {told.background.to_fixed(1)} {fair_background} {real.background.to_fixed(1)}",
+    "Reach of your table (par is {par.promise()}) {told.promise()} {fair_promise} {real.promise()}",
+    "Evidence in the box {model.sigmas(count, told.background)} {fair_sigma} {evidence_label}",
     "{reason} {if award > 0 { "+" } else { "" }}{award}",
     "{hours} {if hours == 1 { "hour" } else { "hours" }} of computing {-10 * hours}",
     "Score {award - 10 * hours}",
-    "Enter look inside the box n next hunt q quit",
+    "Enter look inside the box b notebook n next hunt q quit",
   ]
 }
 
