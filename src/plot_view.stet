@@ -23,50 +23,69 @@ pub fn draw(
 ) {
   paint.rule(edit frame, top)
   frame.put(left - 1, top, " {measure.title}, of the collisions that pass the others ", paint.plain)
-  first_height = (height - 3) / 2
-  second_height = height - 3 - first_height
-  draw_bars(edit frame, top + 1, first_height, sheet.first, selection, measure)
-  draw_bars(edit frame, top + 1 + first_height, second_height, sheet.second, selection, measure)
-  draw_axis(edit frame, top + height - 2, selection.limit(measure), side)
-}
-
-fn draw_bars(
-  edit frame: Frame,
-  top: Int,
-  height: Int,
-  series: Series,
-  selection: Selection,
-  measure: Measure,
-) {
-  bins = counts.histogram(series.sample, selection.others(measure), measure)
-  tallest = bins.max() else panic("there's a bin for each reading")
-  paint.right(edit frame, left - 2, top + height - 2, series.title, series.style)
-  paint.right(edit frame, left - 2, top + height - 1, "max {series.label(tallest)}", paint.faint)
+  first = Panel.of(sheet.first, selection, measure, height: (height - 3) / 2)
+  second = Panel.of(sheet.second, selection, measure, height: height - 3 - first.height)
+  (first_scale, second_scale) = if sheet.has_one_scale {
+    both = first.scale().shared_with(second.scale())
+    (both, both)
+  } else {
+    (first.scale(), second.scale())
+  }
 
   limit = selection.limit(measure)
-  for reading, count in bins {
+  draw_bars(edit frame, top + 1, first, first_scale, limit)
+  draw_bars(edit frame, top + 1 + first.height, second, second_scale, limit)
+  draw_axis(edit frame, top + height - 2, limit, side)
+}
+
+// One sample's plot, with a count for each reading.
+data Panel { series: Series, bins: List<Size>, height: Int }
+
+fn Panel.of(series: Series, selection: Selection, measure: Measure, height: Int) -> Panel {
+  Panel {
+    series,
+    bins: counts.histogram(series.sample, selection.others(measure), measure),
+    height,
+  }
+}
+
+fn Panel.tallest(self) -> Size { @bins.max() else panic("there's a bin for each reading") }
+
+fn Panel.scale(self) -> Scale { Scale { amount: @series.amount(@tallest()), rows: @height } }
+
+fn draw_bars(edit frame: Frame, top: Int, panel: Panel, scale: Scale, limit: Limit) {
+  (series, bottom) = (panel.series, top + panel.height - 1)
+  paint.right(edit frame, left - 2, bottom - 1, series.title, series.style)
+  paint.right(edit frame, left - 2, bottom, "max {series.label(panel.tallest())}", paint.faint)
+
+  for reading, count in panel.bins {
     style = if limit.low <= reading <= limit.high { series.style } else { paint.rejected }
-    size = bar_eighths(count, tallest, height)
-    for level in 0..height {
-      frame.put(
-        left + reading,
-        top + height - 1 - level,
-        eighths[(size - 8 * level).clamp(0, 8)],
-        style,
-      )
+    size = scale.bar_eighths(series.amount(count))
+    for level in 0..panel.height {
+      frame.put(left + reading, bottom - level, eighths[(size - 8 * level).clamp(0, 8)], style)
     }
   }
 }
 
-// A plot's scale goes up to at least this, so that a few stray collisions don't look like a peak.
-const min_scale = 5
+// A bar for `amount` takes up `rows`.
+data Scale { amount: F64, rows: Int }
 
-// This rounds up, so even one collision shows. The top half row is left clear, to part the plots.
-fn bar_eighths(count: Int, tallest: Int, height: Int) -> Int {
-  (count * (8 * height - 4)).ceil_div(max(tallest, min_scale))
+// The scale on which both plots fit. One of them may have a row more than the other.
+fn Scale.shared_with(self, other: Scale) -> Scale {
+  Scale { amount: max(@amount, other.amount), rows: min(@rows, other.rows) }
 }
 
-expect bar_eighths(0, 0, 3) == 0 and bar_eighths(1, 900, 3) == 1 and bar_eighths(900, 900, 3) == 20
+// A plot's scale goes up to at least this, so that a few stray collisions don't look like a peak.
+const min_scale = 5.0
+
+// This rounds up, so even one collision shows. The top half row is left clear, to part the plots.
+fn Scale.bar_eighths(self, amount: F64) -> Int {
+  (amount * F64(8 * @rows - 4) / max(@amount, min_scale)).ceil().to_int() else panic("it's finite")
+}
+
+expect Scale { amount: 0.0, rows: 3 }.bar_eighths(0.0) == 0
+expect Scale { amount: 900.0, rows: 3 }.bar_eighths(1.0) == 1
+expect Scale { amount: 900.0, rows: 3 }.bar_eighths(900.0) == 20
 
 fn draw_axis(edit frame: Frame, row: Int, limit: Limit, side: Side) {
   frame.put(left, row, "─".repeat(top_reading + 1), paint.faint)

@@ -146,26 +146,51 @@ fn expect_samples(screen: Str, app: App, columns: (Column, Column)) {
     :judged(_, _) => (13, 16, 20)
   }
 
-  expect_plot(screen.lines()[top..middle], app, first)
-  expect_plot(screen.lines()[middle..end], app, second)
+  // While the player decides, both plots are on the scale of the one with the tallest bar.
+  (first_peak, second_peak) = (first.peak(app), second.peak(app))
+  (first_top, second_top) = if app.game.desk.stage is :opened(_) {
+    (max(first_peak, second_peak), max(first_peak, second_peak))
+  } else {
+    (first_peak, second_peak)
+  }
+
+  expect_plot(screen.lines()[top..middle], app, first, first_top)
+  expect_plot(screen.lines()[middle..end], app, second, second_top)
 }
 
-fn expect_plot(lines: [Str], app: App, column: Column) {
+fn Column.bins(self, app: App) -> List<Int> {
   others = app.game.desk.selection.limits.filter(limit => limit.measure != app.measure)
   var bins = List.filled(61, 0)
-  for event in column.sample {
+  for event in @sample {
     bins[event.readings[Int(app.measure)]] += model.passing([event], others)
   }
 
-  tallest = bins.max() else panic("there are bins")
-  expect lines[lines.size - 1].first_bytes(13).trim() == "max {column.label(tallest)}"
+  bins
+}
 
+fn Column.tallest(self, app: App) -> Int { @bins(app).max() else panic("there are bins") }
+
+// A count in eighths of a collision, which is the least that a practice collision stands for.
+fn Column.weighed(self, count: Int) -> Int {
+  count * ((8.0 * (@scale else 1.0)).to_int() else panic("it's finite"))
+}
+
+fn Column.peak(self, app: App) -> Int { @weighed(@tallest(app)) }
+
+// The height of the bar at each reading, in eighths of a row.
+fn bar_heights(lines: [Str]) -> List<Int> {
   blocks = " ▁▂▃▄▅▆▇█".char_list()
   rows = lines.map(line => line.pad_end(80).char_list())
-  for reading, count in bins {
-    eighths = rows.sum(row => blocks.find(row[14 + reading]) else panic("it isn't part of a bar"))
-    expect eighths == (count * (8 * lines.size - 4)).ceil_div(max(tallest, 5))
-  }
+  List.filled_by(
+    61,
+    reading => rows.sum(row => blocks.find(row[14 + reading]) else panic("it isn't part of a bar")),
+  )
+}
+
+fn expect_plot(lines: [Str], app: App, column: Column, peak: Int) {
+  expect lines[lines.size - 1].first_bytes(13).trim() == "max {column.label(column.tallest(app))}"
+  expect bar_heights(lines) == column.bins(app)
+    .map(count => (column.weighed(count) * (8 * lines.size - 4)).ceil_div(max(peak, 8 * 5)))
 }
 
 // Checks the table, the plots and the summary, sealed, open and judged.
@@ -226,4 +251,27 @@ test "every count and bar is true of any hunt" (seed: u32, a: Limit, b: Limit, r
   _ = player.press("j".repeat(Int(row)))
   player.app.load(Selection.new().replacing(a).replacing(b))
   expect_true_screens(player)
+}
+
+test "while the player decides, the larger amount never has the shorter bar, in a window of any height" {
+  var player = tuned(2)
+  rows = each(24, 25, 34)
+  player.session.resize((80, rows))
+  screen = player.press("{"m".repeat(each(0, 3))}oy\r")
+  desk = player.app.game.desk
+  :opened(opening) = desk.stage else panic("it's open")
+  real = Column { title: "real", sample: opening.recorded }.bins(player.app)
+  expected = Column { title: "backgr.", sample: desk.practice.background }.bins(player.app)
+
+  middle = 14 + (rows - 18) / 2
+  real_bars = bar_heights(screen.lines()[14..middle])
+  expected_bars = bar_heights(screen.lines()[middle..rows - 4])
+  expect real_bars.max() != expected_bars.max()
+  for a in 0..61 {
+    for b in 0..61 {
+      excess = real[a] * desk.practice.background.size - expected[b] * 4000
+      if excess >= 0 { expect real_bars[a] >= expected_bars[b] }
+      if excess <= 0 { expect real_bars[a] <= expected_bars[b] }
+    }
+  }
 }

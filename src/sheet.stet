@@ -8,12 +8,16 @@ import ./practice { Practice }
 
 // With a `weight`, each collision stands for that many in the box.
 pub data Series { title: Str, sample: [Collision], style: Style, weight: F64? = none }
-pub data Sheet { first: Series, second: Series }
+
+// With `has_one_scale`, bars of the same height stand for the same amount in both samples' plots.
+pub data Sheet { first: Series, second: Series, has_one_scale: Bool = false }
+
+pub fn Series.amount(self, count: Size) -> F64 { F64(count) * (@weight else 1.0) }
 
 // A number that's been scaled is marked, since it isn't a count.
 pub fn Series.label(self, count: Size) -> Text {
-  weight = @weight else return count.with_commas()
-  "~{((F64(count) * weight).round().to_int() else panic("weights are small")).with_commas()}"
+  if @weight is none { return count.with_commas() }
+  "~{(@amount(count).round().to_int() else panic("weights are small")).with_commas()}"
 }
 
 pub fn of_practice(practice: Practice) -> Sheet { sorted(practice.signal, practice.background) }
@@ -37,5 +41,6 @@ pub fn of_opening(recorded: [Collision], practice: Practice) -> Sheet {
       style: paint.background,
       weight: forecast.weight(practice.background),
     },
+    has_one_scale: true,
   }
 }
