@@ -4,6 +4,8 @@ A particle hunting game for the terminal. A rare particle may be hiding among so
 
 The practice sample is small, so tight limits can promise 8σ by fitting its accidents, and then let through enough real background to look like a particle. More practice data shows that up, but computing time costs points.
 
+The notebook keeps up to nine tables. Practice data that you buy after saving a table had no part in choosing it, so it's a *fair test*, which gives the table a *fair promise*. Once the box is counted, the table also gets a *fair σ*, which allows for the size of that test. Picking the best of several tested pages still flatters it a little, since the tests then had a part in the choice.
+
 ## Running it
 It needs a UTF-8 terminal of at least 80 by 24.
 
@@ -17,7 +19,9 @@ It needs a UTF-8 terminal of at least 80 by 24.
 | Tab or Space | Pick the row's lower or upper limit |
 | ← →, or h l | Move that limit, by five steps with Shift |
 | x | Clear the row |
-| m | Double the practice data, and test your table on the new half |
+| s | Save the table in the notebook |
+| b | Open the notebook. There ↑ ↓ or k j pick a page, Enter loads it, d deletes it, and b or Esc closes it |
+| m | Save the table, double the practice data, and test the table on the new half |
 | o, then y | Freeze the table and open the box |
 | c or w | Claim a discovery, or withhold the claim |
 | f, p, r, n | After the verdict: your frozen table, the par table, the report, the next hunt |
@@ -68,10 +72,11 @@ Indexes and arithmetic that aren't proved safe are checked at run time.
 | collision, selection, counts | Measurements, the table of limits, and its survivors |
 | process, theory, hunt | The invented particle, its background and their true odds |
 | practice, experiment | The practice data, and what's in the box |
+| notebook, fair_test | The saved tables, and how they do on later data |
 | sigma, forecast, scoring, verdict | Significance and points |
 | seed, game | What a hunt is made from, its stages, and the seal on the box |
 | app, view, main | The interface's state, its keys and the terminal |
 | table_view, summary_view, plot_view, sheet, paint | The parts of the screen |
-| dialogs, briefing, report | What covers it |
-| seal.tests, screens.tests, balance.tests | The tests that span modules: two worlds, the screens against the model, and the robots |
+| dialogs, briefing, notebook_view, report | What covers it |
+| seal.tests, screens.tests, keeping.tests, balance.tests | The tests that span modules: two worlds, the screens against the model, the notebook's keys, and the robots |
 | player.tests, model.tests | Their helpers, and the plain model |

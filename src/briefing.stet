@@ -16,10 +16,11 @@ pub fn show(hunt: Hunt) {
   step("", "move it, by five with Shift (or hjkl, HL). x clears a row.")
   step("Doubt", "A small sample has accidents, and tight limits fit them.")
   step("", "m doubles it and tests your table, at {points_per_hour} points an hour.")
+  step("Keep", "s saves the table in your notebook, as m does. b opens it.")
+  step("", "Data bought after saving tests it, and gives it a fair σ.")
   step("Open", "o freezes the table and opens the box. You get one try.")
-  step("Decide", "Is there an excess, or was your forecast too low? σ measures")
-  step("", "an excess: 3σ is rarely chance, and 5σ is almost never.")
-  ui.label("")
+  step("Decide", "Is there an excess, or was your forecast too low? Go by the")
+  step("", "fair σ: 3σ is rarely chance, and 5σ is almost never.")
   step("", "{"If it exists".pad_end(32)}If it doesn't")
   step(
     "Claim",

@@ -274,3 +274,15 @@ test "after the verdict, each page shows its true reach, and loads for no points
   _ = player.press("n")
   expect pages(edit player).is_empty()
 }
+
+test "the briefing teaches the notebook, and only vouches for the fair σ" {
+  screen = screen_after("?")
+  expect screen.contains("s saves the table") and screen.contains("b opens it")
+  expect screen.count("rarely chance") == 1 and screen.contains("fair σ: 3σ is rarely chance")
+  expect screen.contains("BEFORE OPENING THE BOX") and screen.contains("╰")
+}
+
+test "the key hints have the notebook wherever b opens it, and still fit" {
+  screen = screen_after(each("", "mmmm", "oy", "oy\r", "oy\rw", "oy\rw\r"))
+  expect screen.contains("b notebook") and screen.contains("q quit")
+}

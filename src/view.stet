@@ -209,7 +209,7 @@ fn key_hints(app: App) -> Text {
 
       "↑↓ row  ←→ move  Tab end  x clear  {more}o open  ? help  q quit"
     }
-    :opened(_) if app.uncounted > 0 => "Enter skip ahead  q quit"
+    :opened(_) if app.uncounted > 0 => "Enter skip ahead  b notebook  q quit"
     :opened(_) => "↑↓ row  c claim a discovery  w withhold the claim  b notebook  ? help  q quit"
     :judged(_, _) =>
       "↑↓←→ edit  f your table  p par table  b notebook  r report  n next hunt  q quit"
