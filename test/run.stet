@@ -1,5 +1,5 @@
-// Plays a whole hunt in the built program, PROGRAM, on a terminal of its own. It buys all the
-// practice data first, so that the edits run on the largest sample there can be.
+// Plays a whole hunt in the built program, PROGRAM, on a terminal of its own. It fills the notebook
+// and buys all the practice data first, so that the rest runs on the largest samples there can be.
 import exec
 import net
 import settings
@@ -29,12 +29,17 @@ fn main() {
   var screen = tui.Pane.new(80, 24, 0)
   wait_for(terminal, edit screen, "may exist")
   steps = [
-    ("\rmmmmm", "32,000"),
+    ("\r{"sl".repeat(9)}xmmmmm", "32,000"),
+    ("b", "31,000 of 31,000"),
+    ("j".repeat(53), "116 GeV to"),
+    ("b", "Pass every row"),
     ("{"lh".repeat(50)}LLLLL\tHHHHH", "170 GeV"),
-    ("o", "Open the box?"),
+    ("b\ro", "Open the box?"),
     ("y", "claim a discovery"),
+    ("", "Fair σ"),
     ("w", "The verdict on seed"),
-    ("n", "#2"),
+    ("b", "promise   reach"),
+    ("bn", "#2"),
   ]
 
   for (keys, text) in steps {
