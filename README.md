@@ -58,10 +58,17 @@ These hold for calls that return. Each says where its proof stops.
 - Computing time is spent only when you press m and can pay. You have just the amount of practice data that you paid for, and none is lost or replaced. Only a game can make or double a practice sample.
 - The result after m comes from the collisions that were just added, and from no others. The forecast's arithmetic and the wording are only tested.
 
+**The notebook**
+- A table is saved on the lowest free page, unless it's already on a page or none is free. An m that buys data saves it first. Only saving and deleting change a hunt's notebook, and neither does from the opening on. Only d in the notebook deletes, and only the picked page.
+- Until it's deleted, a page has exactly the table that was saved. Loading it sets that table and changes nothing else in the game, and does nothing between the opening and the decision.
+- A page's test counts every practice collision that was bought after it was saved, and none from before, and its fair forecast is made from just those. A table has that test only if its limits are exactly the page's.
+- Saving and deleting change neither the box, the practice data nor the verdict. The notebook is part of the state that's the same whatever a sealed box holds.
+- That s and Enter do the saving and the loading, that no key puts back an earlier copy of the notebook, and what the screens show of it, are only tested.
+
 ## What's only tested
-- The other keys, and the drawing. The counts, bars and forecasts at each stage, and every line of the report, are compared with a plain model. Two worlds with different boxes and seeds get the same keys, and have to look alike, in color too.
+- The other keys, and the drawing. The counts, bars and forecasts at each stage, the notebook's list, and every line of the report, are compared with a plain model. Two worlds with different boxes and seeds get the same keys, and have to look alike, in color too. So do their notebooks once the boxes are open.
 - The simulation: that the box and each purchase of practice data follow the true odds and aren't repeats, and that games with the particle start like those without it.
-- The arithmetic of the true odds, the forecasts and the significances.
+- The arithmetic of the true odds, the forecasts and the significances, including the fair σ.
 - The balance. Robots play many hunts, to check that overfitting loses, that data is worth buying up to a point, and that guessing earns next to nothing.
 
 Indexes and arithmetic that aren't proved safe are checked at run time.

@@ -33,6 +33,10 @@ pub type App {
   claim every method except [next_hunt, buy_practice] {
     identical(@game.desk.practice, old @game.desk.practice)
   }
+  // Nothing else, such as editing or loading a table, changes a page.
+  claim every method except [next_hunt, buy_practice, save_table, delete_page] {
+    @game.desk.notebook == old @game.desk.notebook
+  }
 
 // The score of every hunt that's been judged in this sitting.
 spec fn scores(app: App) -> [Int] {

@@ -49,6 +49,7 @@ fn show_briefing(edit app: App) {
 
 fn show_notebook(edit app: App) {
   claim follows(old app, app)
+  claim before App.delete_page(_) { last ui.is_pressed(:char('d')) returned true }
 
   dialog("Notebook", () => {
     invariant follows(old app, app)

@@ -1,6 +1,7 @@
 // The rules of one hunt. This is the only module that can see into a sealed box.
 import random
 import ./collision { Collision }
+import ./counts
 import ./experiment { Experiment }
 import ./fair_test { FairTest }
 import ./forecast { Forecast }
@@ -284,4 +285,67 @@ pub fn truth_is_hidden(take a: Game, take b: Game, actions: [Action]) -> ProofOn
   }
 
   proof_only(identical(a.desk, b.desk))
+}
+
+// Once s or m has put a table on a page, and until that page is deleted, the page has that very
+// table. Its test counts every collision that has been bought since, and none from before.
+pub fn page_is_fair(
+  take game: Game,
+  first: Action,
+  slot: Slot,
+  later: [Action],
+) -> ProofOnly<Bool> {
+  require game.desk.stage is :sealed, not later.has(:delete(slot))
+  require first is :save or (first is :buy_practice and game.desk.practice.price() is not none)
+  require game.desk.notebook.place_for(game.desk.selection) == :free(slot)
+  claim result
+
+  Desk { selection, practice: had, .. } = copy game.desk
+  game.act(first)
+  for action in later {
+    invariant game.desk.notebook.pages[slot]
+      == notebook.Page { selection, saved_at: had.hours_spent }
+    invariant keeps_data(had, game.desk.practice)
+
+    game.act(action)
+  }
+
+  desk = game.desk
+  signal = desk.practice.signal[had.signal.size..]
+  background = desk.practice.background[had.background.size..]
+  tested = desk.fair_test(selection)
+  proof_only(
+    desk.notebook.pages[slot]?.selection == selection
+      and keeps_data(had, desk.practice)
+      and match tested {
+        none => signal.is_empty() and background.is_empty()
+        some(fair) => counts_all(fair.signal, signal, selection)
+          and counts_all(fair.background, background, selection)
+          and identical(fair.forecast, forecast.of(desk.hunt, signal, background, selection))
+      }
+  )
+}
+
+spec fn counts_all(tally: fair_test.Tally, sample: [Collision], selection: Selection) -> Bool {
+  tally.tried == sample.size
+    and tally.passed == sample.count(event => counts.survives(event, selection.limits))
+}
+
+// A player who saves and deletes pages ends with the same box, data and verdict as one who doesn't.
+pub fn notebook_is_harmless(take game: Game, actions: [Action]) -> ProofOnly<Bool> {
+  claim result
+
+  var plain = copy game
+  for action in actions {
+    invariant is_alike_but_for_notebook(game, plain)
+
+    game.act(action)
+    if action is not :save | :delete(_) { plain.act(action) }
+  }
+
+  proof_only(is_alike_but_for_notebook(game, plain))
+}
+
+spec fn is_alike_but_for_notebook(a: Game, b: Game) -> Bool {
+  identical(a.box, b.box) and identical(a.desk, Desk { ..b.desk, notebook: a.desk.notebook })
 }
