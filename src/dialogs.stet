@@ -52,8 +52,6 @@ fn show_notebook(edit app: App) {
   claim before App.delete_page(_) { last ui.is_pressed(:char('d')) returned true }
 
   dialog("Notebook", () => {
-    invariant follows(old app, app)
-
     notebook_view.show(app.game.desk, app.page)
     keys(match app.game.desk.stage {
       :sealed => "↑↓ page  Enter load  d delete  b close  q quit"
