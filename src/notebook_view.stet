@@ -1,4 +1,4 @@
-// Lists the notebook's pages. It's never given a count from the box.
+// Lists the notebook's pages. Nothing here may read the box's collisions, even once it's open.
 import extra/term_ui as ui
 import ./collision { Measure }
 import ./fair_test { Tally }
