@@ -1,7 +1,7 @@
 # Notes
 
 ## Open questions
-None.
+- Should u go back past a purchase, the opening or the decision? The ticket has it go back to the start of the hunt, but that would refund data that I'd seen, or seal the box again, against rules 4, 5 and 9. So u stops at the latest of those three. It could skip them and take back just the earlier tables and pages, but that wouldn't leave the hunt as it was, and it would throw away a page that m saved, with the test that I paid for.
 
 ## Rules that must always hold
 1. What's in the box is settled at the start, and nothing that I do changes it.
@@ -15,6 +15,8 @@ None.
 9. A fair test counts every practice collision that I bought after saving that page, and none that I had before.
 10. A page gives me back exactly the table that I saved.
 11. The notebook tells me nothing about a sealed box, and changes neither the box nor a score.
+12. When u takes back a step, my table and my pages are exactly as they were before it.
+13. A deleted page that u brings back has its own number and its whole test.
 
 ## Other rules
 - Readings and limits are whole steps on a scale of 61. A reading that's right on a limit is kept, and a limit stops at its row's other end.
@@ -37,6 +39,10 @@ None.
 - A table has a fair test when its limits are exactly a tested page's. The question before opening gives its fair promise, with the warning if that rests on fewer than ten. The counted box gets its fair forecast and fair σ, and the report its fair background, promise and σ. Otherwise each says "untested".
 - If n collisions pass in the box, k pass of the test sample's background, and t is that background's size over 4,000, the fair σ is √(2n·ln(n(1+t)/(n+k)) + 2k·ln(k(1+t)/(t(n+k)))). It's rounded to a tenth, and negative when n·t < k. A term whose count is zero is zero.
 - From the opening on, nothing is saved or deleted. Until the decision, the notebook can be read but not loaded from, and shows nothing from the box. Afterward each page also shows its true reach, and can be loaded, for no points.
+- A step is one key that changed the table or a page: a move, an x, a load, an s or a d. A key that changed neither isn't one. u takes steps back, latest first and however many there are, and there's no redo.
+- u never takes back an m that bought data, the page that it saved, the opening or the decision, nor any step before them, and never goes into an earlier hunt. There it says "Nothing to undo." An m that buys nothing doesn't stop it.
+- Taking back a move or an x puts the cursor on the row and the end where it was for that key. Taking back any other step leaves the cursor alone, and u never changes which page is picked.
+- u works at the table and in the notebook, which stays open, and in no other dialog. What it says replaces any earlier message, and shows in both places until the next edit, s, d, m, opening or decision.
 - The seed decides the box, so it's only shown with the verdict. Each later hunt gets a random one.
 - A seed is a 32-bit number for the hunt, a dash, and a 64-bit number for the box. `--seed` also takes the first alone, and always gives it the same box.
 - A hunt has to be judged before the next starts. The total lasts for one sitting, nothing is saved, and q quits without asking.
