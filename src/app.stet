@@ -2,6 +2,7 @@
 import ./collision { Measure, measure_count }
 import ./forecast
 import ./game { Desk, Game }
+import ./history { Edit }
 import ./notebook { Place, Slot, page_count }
 import ./scoring { Decision }
 import ./seed { Seed }
@@ -92,15 +93,25 @@ pub fn App.switch_side(edit self) {
 }
 
 pub fn App.move_limit(edit self, steps: i8) {
-  @set_limit(@game.desk.selection.limit(@measure).moved(@side, steps))
+  @set_limit(@game.desk.selection.limit(@measure).moved(@side, steps), :move(@measure, @side))
 }
 
-pub fn App.clear_row(edit self) { @set_limit(Limit { measure: @measure }) }
+pub fn App.clear_row(edit self) {
+  @set_limit(Limit { measure: @measure }, :clear(@measure, @side))
+}
 
-fn App.set_limit(edit self, limit: Limit) {
-  claim before Game.act(_, action) { action == :set(limit) }
+fn App.set_limit(edit self, limit: Limit, how: Edit) {
+  claim if old @game.desk.stage is not :opened(_) {
+    @game.desk.selection == (old @game.desk.selection).replacing(limit)
+  }
 
-  @game.act(:set(limit))
+  @set_table(@game.desk.selection.replacing(limit), how)
+}
+
+fn App.set_table(edit self, selection: Selection, how: Edit) {
+  claim before Game.act(_, action) { action == :set(selection, how) }
+
+  @game.act(:set(selection, how))
   @announce(if @game.desk.stage is :opened(_) { "The table is frozen." } else { "" })
 }
 
@@ -203,7 +214,7 @@ pub fn App.decide(edit self, decision: Decision) {
 pub fn App.load(edit self, selection: Selection) {
   claim if old @game.desk.stage is not :opened(_) { @game.desk.selection == selection }
 
-  for limit in selection.limits { @set_limit(limit) }
+  @set_table(selection, :load)
 }
 
 pub fn App.open_notebook(edit self) {
@@ -218,7 +229,7 @@ pub fn App.load_page(edit self) {
   // A page gives back exactly its table, at any time but between the opening and the decision.
   spec was = old @game.desk
   claim if was.stage is not :opened(_) and was.notebook.pages[old @page] is some(page) {
-    identical(@game.desk, Desk { ..was, selection: page.selection })
+    identical(@game.desk, Desk { ..was, selection: page.selection, history: @game.desk.history })
   } else {
     identical(self, old self)
   }

@@ -33,7 +33,10 @@ fn play_greedily(seed: u32, doublings: Int) -> Result {
   for _ in 0..doublings { game.act(:buy_practice) }
   for _ in 0..3 {
     for measure in Measure.all {
-      for side in Side.all { game.act(:set(best_looking(game.desk, measure, side))) }
+      for side in Side.all {
+        limit = best_looking(game.desk, measure, side)
+        game.act(:set(game.desk.selection.replacing(limit), :move(measure, side)))
+      }
     }
   }
 
@@ -89,7 +92,7 @@ test "guessing without tuning earns next to nothing" {
 test "the par table really finds five sigma in boxes that have the particle, and none in the rest" {
   results = List.filled_by(200, seed => {
     var game = Game.new(Seed { hunt: u32(seed) })
-    for limit in copy game.desk.hunt.par.limits { game.act(:set(limit)) }
+    game.act(:set(game.desk.hunt.par, :load))
     game.act(:open)
     decide(edit game, :claim_it).facts
   })

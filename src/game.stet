@@ -5,12 +5,13 @@ import ./counts
 import ./experiment { Experiment }
 import ./fair_test { FairTest }
 import ./forecast { Forecast }
+import ./history { Change, Edit, History, Step }
 import ./hunt { Hunt }
 import ./notebook { Notebook, Slot }
 import ./practice { Practice }
 import ./scoring { Decision }
 import ./seed { Seed }
-import ./selection { Limit, Selection }
+import ./selection { Selection }
 import ./verdict { Verdict, judge }
 
 // Everything that the player may know.
@@ -20,6 +21,8 @@ pub data Desk {
   selection: Selection,
   notebook: Notebook,
   stage: Stage,
+  // The steps since the latest purchase, opening or decision, none of which can be taken back.
+  history: History = :empty,
 }
 
 pub fn Desk.forecast(self) -> Forecast {
@@ -40,6 +43,19 @@ pub fn Desk.fair_test(self, selection: Selection) -> FairTest? {
   fair_test.of(@hunt, @practice, @notebook.pages[slot] else panic("the table is on that page"))
 }
 
+// Call this just before the change is made.
+fn Desk.record(edit self, change: Change) {
+  step = Step { change, selection: @selection, notebook: @notebook }
+  @history = :latest(step, Frozen.of(@history))
+}
+
+fn Desk.undo(edit self) {
+  :latest(step, earlier) = @history else return
+  @selection = step.selection
+  @notebook = step.notebook
+  @history = earlier.value
+}
+
 pub type Stage = sealed | opened(Opening) | judged(Opening, Verdict)
 
 // The table as it was frozen, and the real sample, with nothing to say which collisions are signal.
@@ -55,7 +71,14 @@ pub fn Stage.opening(self) -> Opening? {
   }
 }
 
-pub type Action = set(Limit) | save | delete(Slot) | buy_practice | open | decide(Decision)
+pub type Action =
+  | set(Selection, Edit)
+  | save
+  | delete(Slot)
+  | undo
+  | buy_practice
+  | open
+  | decide(Decision)
 
 // The seed is as secret as the box, which could be made again from it.
 pub type Game { pub readonly desk: Desk, box: Experiment, seed: Seed }
@@ -199,10 +222,12 @@ pub fn Game.act(edit self, action: Action) {
     }
   }
 
-  // Any table can be set, a row at a time, and nothing else changes it.
+  // Any table can be set, and nothing else but undoing changes it.
   claim @desk.selection
-    == if action is :set(limit) and old @desk.stage is not :opened(_) {
-      (old @desk.selection).replacing(limit)
+    == if action is :set(selection, _) and old @desk.stage is not :opened(_) {
+      selection
+    } else if action is :undo and old @desk.history is :latest(step, _) {
+      step.selection
     } else {
       old @desk.selection
     }
@@ -216,12 +241,14 @@ pub fn Game.act(edit self, action: Action) {
 
   claim @desk.practice.hours_spent == old @desk.practice.hours_spent + (price else 0)
 
-  // A purchase saves the table first, and only saving and deleting change the notebook.
+  // A purchase saves the table first, and only saving, deleting and undoing change the notebook.
   spec was = old @desk
   claim if price is not none or (was.stage is :sealed and action is :save) {
     notebook.is_saving(was.notebook, @desk.notebook, was.selection, was.practice)
   } else if was.stage is :sealed and action is :delete(slot) {
     notebook.is_deleting(was.notebook, @desk.notebook, slot)
+  } else if was.stage is :sealed and action is :undo and was.history is :latest(step, _) {
+    @desk.notebook == step.notebook
   } else {
     @desk.notebook == was.notebook
   }
@@ -236,15 +263,28 @@ pub fn Game.act(edit self, action: Action) {
   }
 
   match (@desk.stage, action) {
-    (:sealed | :judged(_, _), :set(limit)) => @desk.selection = @desk.selection.replacing(limit)
-    (:sealed, :save) => @desk.notebook.save(@desk.selection, @desk.practice)
-    (:sealed, :delete(slot)) => @desk.notebook.delete(slot)
+    (:sealed | :judged(_, _), :set(selection, how)) if selection != @desk.selection => {
+      @desk.record(:edited(how))
+      @desk.selection = selection
+    }
+    (:sealed, :save) if @desk.notebook.place_for(@desk.selection) is :free(slot) => {
+      @desk.record(:saved(slot))
+      @desk.notebook.save(@desk.selection, @desk.practice)
+    }
+    (:sealed, :delete(slot)) if @desk.notebook.pages[slot] is not none => {
+      @desk.record(:deleted(slot))
+      @desk.notebook.delete(slot)
+    }
+    (:sealed | :judged(_, _), :undo) => @desk.undo()
     (:sealed, :buy_practice) if @desk.practice.price() is not none => {
       @desk.notebook.save(@desk.selection, @desk.practice)
       @desk.practice.double(@desk.hunt.theory)
+      @desk.history = :empty
     }
-    (:sealed, :open) =>
+    (:sealed, :open) => {
       @desk.stage = :opened(Opening { frozen: @desk.selection, recorded: @box.recorded })
+      @desk.history = :empty
+    }
     (:opened(opening), :decide(decision)) => {
       hours = @desk.practice.hours_spent
       @desk.stage = :judged(opening, judge(@desk.hunt, @box, opening.frozen, hours, decision))

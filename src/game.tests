@@ -1,7 +1,11 @@
 import ./collision { Measure }
+import ./selection { Limit }
 import ./sigma
 
 const window = Limit { measure: :mass, low: 25, high: 35 }
+
+// Sets a table that has this limit and no other.
+fn set(limit: Limit) -> Action { :set(Selection.new().replacing(limit), :load) }
 
 fn after(actions: [Action]) -> Game {
   var game = Game.new(Seed { hunt: 1 })
@@ -73,7 +77,7 @@ test "the box isn't drawn from the same random numbers as the practice data" {
 }
 
 test "opening freezes the table, and shows the sample that was there from the start" {
-  game = after([:set(window), :buy_practice, :open])
+  game = after([set(window), :buy_practice, :open])
   expect game.desk.stage == :opened(Opening {
     frozen: Selection.new().replacing(window),
     recorded: Game.new(Seed { hunt: 1 }).box.recorded,
@@ -81,7 +85,7 @@ test "opening freezes the table, and shows the sample that was there from the st
 }
 
 test "an open box allows no edit, purchase or second opening" {
-  late: Action = each(:set(window), :buy_practice, :open)
+  late: Action = each(set(window), :buy_practice, :open)
   expect after([:open, late]) == after([:open])
 }
 
@@ -95,7 +99,7 @@ test "there's no deciding before the box is open" {
 }
 
 test "the verdict counts the frozen table against the true background" {
-  game = after([:set(window), :buy_practice, :open, :decide(:claim_it)])
+  game = after([set(window), :buy_practice, :open, :decide(:claim_it)])
   :judged(opening, verdict) = game.desk.stage else panic("it's judged")
   passed = game.box.recorded.count(event => 25 <= event.readings[0] <= 35)
   background = 4000.0 * game.desk.hunt.theory.background_chance([window])
@@ -104,16 +108,32 @@ test "the verdict counts the frozen table against the true background" {
     and verdict.facts.hours_spent == 1
 }
 
+// An action that can be generated, which a whole table can't be.
+type Drawn = set(Limit) | save | delete(Slot) | undo | buy_practice | open | decide(Decision)
+
+fn Drawn.action(self) -> Action {
+  match self {
+    :set(limit) => set(limit)
+    :save => :save
+    :delete(slot) => :delete(slot)
+    :undo => :undo
+    :buy_practice => :buy_practice
+    :open => :open
+    :decide(decision) => :decide(decision)
+  }
+}
+
 test "whatever follows the opening, only the first decision bears on the verdict" (
-  late: List<Action>,
+  drawn: List<Drawn>,
 ) {
-  tuned: List<Action> = [:set(window), :open]
+  late = drawn.map(one => one.action())
+  tuned: List<Action> = [set(window), :open]
   decisions = late.filter(action => action is :decide(_))
   expect after(tuned + late).desk.stage == after(tuned + decisions.first_items(1)).desk.stage
 }
 
 test "the table can be edited again after the verdict" {
-  expect after([:open, :decide(:withhold), :set(window)]).desk.selection.limit(:mass) == window
+  expect after([:open, :decide(:withhold), set(window)]).desk.selection.limit(:mass) == window
 }
 
 // Each page as its table's lowest mass and the hours spent before it was saved, or "-".
@@ -127,7 +147,7 @@ fn contents(actions: [Action]) -> Text {
     .join(" ")
 }
 
-fn from(low: u8) -> Action { :set(Limit { measure: :mass, low }) }
+fn from(low: u8) -> Action { set(Limit { measure: :mass, low }) }
 
 test "a table goes on the lowest free page, and the others keep their numbers" {
   three: List<Action> = [from(1), :save, from(2), :save, from(3), :save, from(4)]
@@ -161,4 +181,37 @@ test "from the opening on, nothing is saved or deleted" {
   var actions: List<Action> = [:save, from(1), :open]
   if each(false, true) { actions.push(:decide(:withhold)) }
   expect contents(actions + [each(:save, :delete(0), :buy_practice)]) == "0@0 - - - - - - - -"
+}
+
+test "each undo takes back one more step, as far as the start" {
+  steps: List<Action> = [from(1), :save, from(2), :save, :delete(0), from(3), :save]
+  kept = each(0..=7)
+  expect after(steps + List<Action>.filled(7 - kept, :undo)) == after(steps[..kept])
+  expect after(steps + List<Action>.filled(8, :undo)) == after([])
+}
+
+test "an action that changes nothing isn't a step, and doesn't stop an undo" {
+  spent = List<Action>.filled(5, :buy_practice)
+  idle: Action = each(from(1), :save, :delete(8), :buy_practice, :decide(:withhold))
+  expect after(spent + [from(1), :save, idle, :undo]) == after(spent + [from(1)])
+}
+
+test "a save that finds the notebook full isn't a step" {
+  var full = List<Action>()
+  for low in 1..=9 { full.extend([from(u8(low)), :save]) }
+  expect after(full + [from(10), :save, :undo]) == after(full)
+}
+
+test "a deleted page comes back with its number and its date" {
+  kept: List<Action> = [from(1), :buy_practice, from(2), :buy_practice]
+  expect contents(kept + [:delete(0), :delete(1), :undo]) == "- 2@1 - - - - - - -"
+  expect contents(kept + [:delete(1), :save]) == "1@0 2@3 - - - - - - -"
+  expect contents(kept + [:delete(1), :save, :undo, :undo]) == "1@0 2@1 - - - - - - -"
+}
+
+test "undo stops at a purchase, the opening and the decision" {
+  final: List<Action> = each([:buy_practice], [:open], [:open, :decide(:withhold)])
+  played: List<Action> = [from(1), :save, from(2), :delete(0)] + final
+  expect after(played + [:undo]) == after(played)
+  expect after(played + [from(3), :undo, :undo]) == after(played)
 }

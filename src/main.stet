@@ -13,7 +13,7 @@ import ./view
 // A game can be copied, and a copy's box is the same box. So no game may be opened or judged except
 // in answer to the player's key. Each function that's listed here claims what it does with that.
 claim never uses Game.act except [
-  App.set_limit,
+  App.set_table,
   App.save_table,
   App.delete_page,
   App.buy_practice,
