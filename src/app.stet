@@ -2,7 +2,7 @@
 import ./collision { Measure, measure_count }
 import ./forecast
 import ./game { Desk, Game }
-import ./history { Edit }
+import ./history { Change, Edit }
 import ./notebook { Place, Slot, page_count }
 import ./scoring { Decision }
 import ./seed { Seed }
@@ -24,6 +24,9 @@ pub type App {
   pub readonly notice: Text = "",
   // Where the table went, if that last thing was to save it or to buy data.
   pub readonly saved: Place? = none,
+  // What was taken back, if that last thing was an undo. Unlike a notice, the notebook shows it
+  // too.
+  pub readonly undone: Text = "",
   pub dialog: Dialog? = none,
   // For suspense, an opened box is counted a little at a time. This many collisions are left.
   pub readonly uncounted: Size = 0,
@@ -35,7 +38,7 @@ pub type App {
     identical(@game.desk.practice, old @game.desk.practice)
   }
   // Nothing else, such as editing or loading a table, changes a page.
-  claim every method except [next_hunt, buy_practice, save_table, delete_page] {
+  claim every method except [next_hunt, buy_practice, save_table, delete_page, undo] {
     @game.desk.notebook == old @game.desk.notebook
   }
 
@@ -116,9 +119,10 @@ fn App.set_table(edit self, selection: Selection, how: Edit) {
 }
 
 // Replaces all that was said about the last thing that the player did.
-fn App.announce(edit self, take notice: Text, saved: Place? = none) {
+fn App.announce(edit self, take notice: Text, saved: Place? = none, take undone: Text = "") {
   @notice = notice
   @saved = saved
+  @undone = undone
 }
 
 pub fn App.save_table(edit self) {
@@ -248,6 +252,31 @@ pub fn App.delete_page(edit self) {
 
   @game.act(:delete(@page))
 
-  // What was said about saving may no longer be true.
+  // What was said about saving or undoing may no longer be true.
   @saved = none
+  @undone = ""
+}
+
+pub fn App.undo(edit self) {
+  claim before Game.act(_, action) { action is :undo }
+
+  :latest(step, _) = @game.desk.history else return @announce("", undone: "Nothing to undo.")
+  change = step.change
+  @game.act(:undo)
+  if change is :edited(:move(measure, side) | :clear(measure, side)) {
+    @measure = measure
+    @side = side
+  }
+
+  @announce("", undone: undo_notice(change))
+}
+
+fn undo_notice(change: Change) -> Text {
+  match change {
+    :edited(:move(measure, side)) => "Took back a move of {measure.title}'s {side.name} limit."
+    :edited(:clear(measure, _)) => "Took back clearing {measure.title}."
+    :edited(:load) => "Took back loading a table."
+    :saved(slot) => "Took back a save, so page {slot + 1} is empty."
+    :deleted(slot) => "Brought back page {slot + 1}."
+  }
 }

@@ -1,33 +1,10 @@
 // Plays with the notebook, through the keys.
-import ./game { Game }
-import ./player { Player, dialog_lines, line_with, screen_after }
-import ./seed { Seed }
-import ./selection { Limit, Selection }
+import ./player {
+  Player, dialog_lines, line_with, pages, screen_after, starting, table_a, table_c, with_two_pages,
+}
+import ./selection { Limit }
 
 const escape = "\x1b"
-
-// A player at the start of a hunt, whose table has these limits and no others.
-fn starting(seed: u32, limits: [Limit]) -> Player {
-  var player = Player.at_table(Game.new(Seed { hunt: seed })), selection = Selection.new()
-  for limit in limits { selection = selection.replacing(limit) }
-  player.app.load(selection)
-  player
-}
-
-// Mass 174 to 192 GeV, Angle 0° to 102°, Tracks 42 to 62 and Flight path 170 to 400 µm.
-const table_a = [
-  Limit { measure: :mass, low: 37, high: 46 },
-  Limit { measure: :angle, high: 34 },
-  Limit { measure: :tracks, low: 40 },
-  Limit { measure: :flight, low: 17, high: 40 },
-]
-
-// Page 1 has table A, after two purchases. Page 2 has A with Flight path cleared, after one.
-fn with_two_pages() -> Player {
-  var player = starting(4, table_a)
-  _ = player.press("mkxmj")
-  player
-}
 
 test "s says where the table went, until the next edit" {
   var player = Player.new()
@@ -81,14 +58,6 @@ test "a fair promise that rests on little says so" {
   expect screen.contains("That rests on 3 practice collisions.")
 }
 
-// Mass 164 to 180 GeV, Energy 130 to 300 GeV, Missing energy 42 to 114 GeV and Tracks 2 to 25.
-const table_c = [
-  Limit { measure: :mass, low: 32, high: 40 },
-  Limit { measure: :energy, low: 26 },
-  Limit { measure: :missing, low: 21, high: 57 },
-  Limit { measure: :tracks, high: 23 },
-]
-
 // Mass 100 to 100 GeV and Energy 300 to 300 GeV.
 const keeps_nothing = [Limit { measure: :mass, high: 0 }, Limit { measure: :energy, low: 60 }]
 
@@ -116,13 +85,6 @@ test "the counted box adds the fair forecast and the fair σ to the usual figure
   expect screen.contains("The box has {count}.")
   expect line_with(screen, "if that background is right").starts_with("{usual} ")
   expect line_with(screen, "Fair") == "Fair forecast: {fair}"
-}
-
-// Opens the notebook, reads the line of each page that's in use, and closes it.
-fn pages(edit player: Player) -> List<Text> {
-  lines = dialog_lines(player.press("b"))[2..11].map(line => Text(line.trim_prefix("▸ ")))
-  _ = player.press("b")
-  lines.filter(line => not line.ends_with("empty"))
 }
 
 test "b opens the notebook at page 1, and b or Esc closes it" {

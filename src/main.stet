@@ -16,6 +16,7 @@ claim never uses Game.act except [
   App.set_table,
   App.save_table,
   App.delete_page,
+  App.undo,
   App.buy_practice,
   App.open_box,
   App.decide,

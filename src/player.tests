@@ -5,6 +5,7 @@ import ./app { App }
 import ./experiment { Experiment }
 import ./game { Game }
 import ./seed { Seed }
+import ./selection { Limit, Selection }
 import ./view
 
 pub data Player { app: App, session: ui.Session }
@@ -70,4 +71,42 @@ pub fn dialog_lines(screen: Str) -> List<Text> {
   screen.lines()
     .filter_map(line => line.split_text("│").get(1).map(inside => inside.words().list().join(" ")))
     .filter(line => not line.is_empty())
+}
+
+// A player at the start of a hunt, whose table has these limits and no others.
+pub fn starting(seed: u32, limits: [Limit]) -> Player {
+  var player = Player.at_table(Game.new(Seed { hunt: seed })), selection = Selection.new()
+  for limit in limits { selection = selection.replacing(limit) }
+  player.app.load(selection)
+  player
+}
+
+// Mass 174 to 192 GeV, Angle 0° to 102°, Tracks 42 to 62 and Flight path 170 to 400 µm.
+pub const table_a = [
+  Limit { measure: :mass, low: 37, high: 46 },
+  Limit { measure: :angle, high: 34 },
+  Limit { measure: :tracks, low: 40 },
+  Limit { measure: :flight, low: 17, high: 40 },
+]
+
+// Mass 164 to 180 GeV, Energy 130 to 300 GeV, Missing energy 42 to 114 GeV and Tracks 2 to 25.
+pub const table_c = [
+  Limit { measure: :mass, low: 32, high: 40 },
+  Limit { measure: :energy, low: 26 },
+  Limit { measure: :missing, low: 21, high: 57 },
+  Limit { measure: :tracks, high: 23 },
+]
+
+// Page 1 has table A, after two purchases. Page 2 has A with Flight path cleared, after one.
+pub fn with_two_pages() -> Player {
+  var player = starting(4, table_a)
+  _ = player.press("mkxmj")
+  player
+}
+
+// Opens the notebook, reads the line of each page that's in use, and closes it.
+pub fn pages(edit player: Player) -> List<Text> {
+  lines = dialog_lines(player.press("b"))[2..11].map(line => Text(line.trim_prefix("▸ ")))
+  _ = player.press("b")
+  lines.filter(line => not line.ends_with("empty"))
 }

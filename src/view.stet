@@ -42,6 +42,7 @@ pub fn show(edit app: App) {
 
     if is_typed('?') { app.dialog = :briefing }
     if is_typed('b') { app.open_notebook() }
+    if is_typed('u') { app.undo() }
     cursor_keys(edit app)
     limit_keys(edit app)
     match app.game.desk.stage {
@@ -161,6 +162,7 @@ fn last_row(frame: Frame) -> Int { min(frame.rows, paint.max_height) - 1 }
 
 fn draw_footer(edit frame: Frame, app: App) {
   frame.put(1, notice_row(frame, app), app.notice, paint.warning)
+  frame.append(app.undone, paint.warning)
   if app.game.desk.stage is :sealed {
     frame.put_row(1, last_row(frame) - 1, paint.key_runs("s save  b notebook"))
     if app.saved is some(place) { frame.append("  {saving_notice(place)}", paint.warning) }
