@@ -30,8 +30,8 @@ fn dialog(title: Str, children: fn()) {
   }))
 }
 
-fn keys(hints: Str) {
-  ui.label("")
+fn keys(hints: Str, notice: Str = "") {
+  ui.label(notice, style: paint.warning)
   ui.styled_text(paint.key_runs(hints))
 }
 
@@ -53,16 +53,19 @@ fn show_notebook(edit app: App) {
 
   dialog("Notebook", () => {
     notebook_view.show(app.game.desk, app.page)
-    keys(match app.game.desk.stage {
+    hints = match app.game.desk.stage {
       :sealed => "↑↓ page  Enter load  d delete  b close  q quit"
       :opened(_) => "↑↓ page  b close  q quit"
       :judged(_, _) => "↑↓ page  Enter load  b close  q quit"
-    })
+    }
+
+    keys(hints, notice: app.undone)
 
     if ui.is_pressed(:up) or ui.is_pressed(:char('k')) { app.turn_page(-1) }
     if ui.is_pressed(:down) or ui.is_pressed(:char('j')) { app.turn_page(1) }
     if ui.is_pressed(:enter) { app.load_page() }
     if ui.is_pressed(:char('d')) { app.delete_page() }
+    if ui.is_pressed(:char('u')) { app.undo() }
     if ui.is_pressed(:char('b')) or ui.is_pressed(:escape) { app.dialog = none }
   })
 }

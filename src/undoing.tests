@@ -1,5 +1,7 @@
 // Takes steps back, through the keys.
-import ./player { Player, line_with, pages, screen_after, starting, table_a }
+import ./player {
+  Player, dialog_lines, line_with, pages, screen_after, starting, table_a, table_c, with_two_pages,
+}
 
 const up = "\x1b[A"
 const right = "\x1b[C"
@@ -115,4 +117,67 @@ test "after the verdict, u takes back edits for no points, and never reaches ano
   screen_of_next = player.press("pnu")
   expect screen_of_next.contains(nothing) and screen_of_next.contains("#2 ")
   expect screen_of_next.contains("total 400")
+}
+
+const page_a = "1 5.8σ 85 of 150 14 of 3,000 5.2σ"
+const page_b = "2 4.9σ 62 of 100 18 of 2,000 4.4σ"
+
+test "in the notebook, u brings back each deleted page with its number and its test" {
+  var player = with_two_pages()
+  before = copy player.app.game
+  lines = dialog_lines(player.press("bdjdu"))
+  expect lines[2..4] == ["1 empty", "▸ {page_b}"] and lines.has("Brought back page 2.")
+
+  screen = player.press("u")
+  expect dialog_lines(screen)[2..4] == [page_a, "▸ {page_b}"] and screen.contains("Notebook")
+  expect screen.contains("Brought back page 1.") and screen.count("Brought back") == 1
+  expect player.app.game == before
+  expect dialog_lines(player.press("u")).has(nothing) and player.app.game == before
+}
+
+test "a page gets its test back even after its table was saved afresh" {
+  var player = with_two_pages()
+  _ = player.press("bdjduudbs")
+  expect pages(edit player) == [page_a, "2 4.9σ untested"]
+  _ = player.press("u")
+  expect pages(edit player) == [page_a]
+  _ = player.press("u")
+  expect pages(edit player) == [page_a, page_b]
+  question = player.press("o")
+  expect question.contains("Its fair promise is 4.4σ.") and player.press("u") == question
+}
+
+test "a page that's brought back goes on to give the fair σ" {
+  var player = starting(2, table_c)
+  expect line_with(player.press("mmmmmbdu"), "▸ 1").contains("840 of 1,550 138 of 31,000 5.1σ")
+  screen = player.press("boy\r")
+  expect screen.contains("The box has 48.")
+  expect line_with(screen, "Fair")
+    == "Fair forecast: 25.5 signal over 17.8 ± 1.5 background. Fair σ: 5.4σ"
+  expect dialog_lines(player.press("c")).has("Score 570")
+}
+
+test "a page that's brought back is tested on later purchases too" {
+  expect screen_after("mbdubmb") == screen_after("mmb")
+}
+
+test "u in the notebook takes back an edit of the table too, with its cursor" {
+  var player = Player.new()
+  _ = player.press(each("", "oy\rw\r"))
+  before = copy player.app.game
+  expect dialog_lines(player.press("j\thj\tbu")).has("Took back a move of Energy's upper limit.")
+  expect player.app.game == before and player.app.measure == :energy and player.app.side == :upper
+}
+
+test "the notebook shows no message but u's, and not once it's out of date" {
+  expect not screen_after("mb").contains("promised")
+  expect not screen_after("mbub").contains("promised")
+  expect screen_after("sbdud") == screen_after("sbd")
+}
+
+test "once the box is open, u brings back no page" {
+  var player = with_two_pages()
+  _ = player.press("bdb{each("oy", "oy\r", "oy\rw")}")
+  before = copy player.app.game
+  expect dialog_lines(player.press("bu")).has(nothing) and player.app.game == before
 }
