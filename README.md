@@ -19,13 +19,16 @@ It needs a UTF-8 terminal of at least 80 by 24.
 | Tab or Space | Pick the row's lower or upper limit |
 | ← →, or h l | Move that limit, by five steps with Shift |
 | x | Clear the row |
+| u | Take back your last move, x, load, s or d. Press it again to go further back |
 | s | Save the table in the notebook |
-| b | Open the notebook. There ↑ ↓ or k j pick a page, Enter loads it, d deletes it, and b or Esc closes it |
+| b | Open the notebook. There ↑ ↓ or k j pick a page, Enter loads it, d deletes it, u undoes, and b or Esc closes it |
 | m | Save the table, double the practice data, and test the table on the new half |
 | o, then y | Freeze the table and open the box |
 | c or w | Claim a discovery, or withhold the claim |
 | f, p, r, n | After the verdict: your frozen table, the par table, the report, the next hunt |
 | ?, q | Help, quit |
+
+Buying data, opening the box and deciding are final, so u goes back only as far as the latest of those, or the start of the hunt. There's no redo.
 
 ## Scoring
 | | The particle exists | It doesn't |
@@ -81,9 +84,9 @@ Indexes and arithmetic that aren't proved safe are checked at run time.
 | practice, experiment | The practice data, and what's in the box |
 | notebook, fair_test | The saved tables, and how they do on later data |
 | sigma, forecast, scoring, verdict | Significance and points |
-| seed, game | What a hunt is made from, its stages, and the seal on the box |
+| seed, game, history | What a hunt is made from, its stages, the seal on the box, and the steps that can be taken back |
 | app, view, main | The interface's state, its keys and the terminal |
 | table_view, summary_view, plot_view, sheet, paint | The parts of the screen |
 | dialogs, briefing, notebook_view, report | What covers it |
-| seal.tests, screens.tests, keeping.tests, balance.tests | The tests that span modules: two worlds, the screens against the model, the notebook's keys, and the robots |
+| seal.tests, screens.tests, keeping.tests, undoing.tests, balance.tests | The tests that span modules: two worlds, the screens against the model, the notebook's keys, u, and the robots |
 | player.tests, model.tests | Their helpers, and the plain model |

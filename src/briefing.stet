@@ -10,7 +10,6 @@ pub fn show(hunt: Hunt) {
     "The {hunt.theory.name} may exist: the odds are even. If it does, about {hunt.box_signal} of them are "
       + "sealed in the box, among some {box_background.with_commas()} ordinary collisions."
   )
-  ui.label("")
   step("Tune", "Set limits that keep practice signal and reject background.")
   step("", "↑↓ pick a row, Tab picks its lower or upper end, and ←→")
   step("", "move it, by five with Shift (or hjkl, HL). x clears a row.")
@@ -18,6 +17,7 @@ pub fn show(hunt: Hunt) {
   step("", "m doubles it and tests your table, at {points_per_hour} points an hour.")
   step("Keep", "s saves the table in your notebook, as m does. b opens it.")
   step("", "Data bought after saving tests it, and gives it a fair σ.")
+  step("Undo", "u undoes a step, but never a purchase, opening or decision.")
   step("Open", "o freezes the table and opens the box. You get one try.")
   step("Decide", "Is there an excess, or was your forecast too low? Go by the")
   step("", "fair σ: 3σ is rarely chance, and 5σ is almost never.")

@@ -54,9 +54,9 @@ fn show_notebook(edit app: App) {
   dialog("Notebook", () => {
     notebook_view.show(app.game.desk, app.page)
     hints = match app.game.desk.stage {
-      :sealed => "↑↓ page  Enter load  d delete  b close  q quit"
+      :sealed => "↑↓ page  Enter load  d delete  u undo  b close  q quit"
       :opened(_) => "↑↓ page  b close  q quit"
-      :judged(_, _) => "↑↓ page  Enter load  b close  q quit"
+      :judged(_, _) => "↑↓ page  Enter load  u undo  b close  q quit"
     }
 
     keys(hints, notice: app.undone)

@@ -181,3 +181,16 @@ test "once the box is open, u brings back no page" {
   before = copy player.app.game
   expect dialog_lines(player.press("bu")).has(nothing) and player.app.game == before
 }
+
+test "the briefing teaches u, and what it can't take back" {
+  expect dialog_lines(screen_after("?"))
+    .has("Undo u undoes a step, but never a purchase, opening or decision.")
+}
+
+test "the key hints have u wherever there can be a step to take back, and still fit" {
+  screen = screen_after(each("", "b", "oy\rw\r", "oy\rwb"))
+  expect screen.contains("u undo") and screen.contains("q quit")
+  expect screen_after("{"ls".repeat(10)}")
+    .contains("u undo  No page is free, so the table wasn't saved.")
+  expect line_with(screen_after("oy\rw\rpu"), "u undo") == "u undo Took back loading a table."
+}

@@ -161,10 +161,17 @@ fn notice_row(frame: Frame, app: App) -> Int {
 fn last_row(frame: Frame) -> Int { min(frame.rows, paint.max_height) - 1 }
 
 fn draw_footer(edit frame: Frame, app: App) {
-  frame.put(1, notice_row(frame, app), app.notice, paint.warning)
-  frame.append(app.undone, paint.warning)
+  notice = app.notice + app.undone
+  if app.game.desk.stage is :judged(_, _) {
+    // The last row is full, so u's hint goes before the notice.
+    frame.put_row(1, notice_row(frame, app), paint.key_runs("u undo"))
+    frame.append("  {notice}", paint.warning)
+  } else {
+    frame.put(1, notice_row(frame, app), notice, paint.warning)
+  }
+
   if app.game.desk.stage is :sealed {
-    frame.put_row(1, last_row(frame) - 1, paint.key_runs("s save  b notebook"))
+    frame.put_row(1, last_row(frame) - 1, paint.key_runs("s save  b notebook  u undo"))
     if app.saved is some(place) { frame.append("  {saving_notice(place)}", paint.warning) }
   }
 
