@@ -215,3 +215,14 @@ test "undo stops at a purchase, the opening and the decision" {
   expect after(played + [:undo]) == after(played)
   expect after(played + [from(3), :undo, :undo]) == after(played)
 }
+
+test "there's no limit to how far undo goes back, and a long history can be dropped" {
+  var game = after([])
+  for step in 0..200_000 { game.act(from(u8(1 + step % 60))) }
+  var opened = copy game
+  for _ in 1..200_000 { game.act(:undo) }
+  expect game == after([from(1)])
+
+  opened.act(:open)
+  expect opened.desk.history is :empty
+}

@@ -325,7 +325,7 @@ fn expect_true_notebook(edit player: Player, pages: [PlainPage?]) {
 
 // With so few tables and pages, steps often come back to the same ones.
 type Near = Slot where it < 3
-type Step = tighten | loosen | save | buy | delete(Near) | load(Near)
+type Step = tighten | loosen | save | buy | delete(Near) | load(Near) | undo
 type Steps = List<Step> where it.size <= 12
 
 test "the notebook and the fair test agree with plain pages, whatever the player does" (
@@ -333,13 +333,15 @@ test "the notebook and the fair test agree with plain pages, whatever the player
   steps: Steps,
 ) {
   var player = tuned(seed), pages = List<PlainPage?>.filled(9, none)
+  var past = List<(Selection, List<PlainPage?>)>()
   for step in steps {
-    was = copy player.app.game.desk
+    (was, had) = (copy player.app.game.desk, copy pages)
     _ = player.press(match step {
       :tighten => "l"
       :loosen => "h"
       :save => "s"
       :buy => "m"
+      :undo => "u"
       :delete(slot) => "b{"j".repeat(slot)}db"
       :load(slot) => "b{"j".repeat(slot)}\r{if pages[slot] is none { "b" } else { "" }}"
     })
@@ -359,6 +361,18 @@ test "the notebook and the fair test agree with plain pages, whatever the player
       }
       :delete(slot) => pages[slot] = none
       :load(slot) => expect now.selection == (pages[slot]?.selection else was.selection)
+      :undo => if past.pop() is some((selection, earlier_pages)) {
+        expect now.selection == selection
+        pages = copy earlier_pages
+      } else {
+        expect now.selection == was.selection
+      }
+    }
+
+    if now.practice.hours_spent != was.practice.hours_spent {
+      past.clear()
+    } else if step is not :undo and (now.selection != was.selection or pages != had) {
+      past.push((was.selection, had))
     }
   }
 

@@ -1,4 +1,6 @@
 // Takes steps back, through the keys.
+import random
+import ./app { App }
 import ./player {
   Player, dialog_lines, line_with, pages, screen_after, starting, table_a, table_c, with_two_pages,
 }
@@ -193,4 +195,35 @@ test "the key hints have u wherever there can be a step to take back, and still 
   expect screen_after("{"ls".repeat(10)}")
     .contains("u undo  No page is free, so the table wasn't saved.")
   expect line_with(screen_after("oy\rw\rpu"), "u undo") == "u undo Took back loading a table."
+}
+
+// u is here several times, so that it often goes back a long way.
+const any_keys = "uuuuuuhlHLxjk\tssbbdd\r\rmoywfp?"
+
+// The interface just before a step, and whether that step was a move or an x.
+data Before { app: App, has_cursor: Bool }
+
+test "whatever keys are pressed, u leaves the hunt as it was before the last step" (seed: u64) {
+  var player = Player.new(), past = List<Before>(), rng = random.new(seed)
+  _ = player.press(each("", "lsjlmlmb", "lsjlsoy\rw\r"))
+  for _ in 0..100 {
+    at = rng.below(any_keys.size)
+    key = any_keys[at..at + 1]
+    was = copy player.app
+    screen = player.press(key)
+    (then, now) = (was.game.desk, player.app.game.desk)
+    if key == "u" and (was.dialog is none or was.dialog == :notebook) {
+      expect screen.contains(nothing) == past.is_empty() and player.app.dialog == was.dialog
+      before = past.pop() else Before { app: was, has_cursor: false }
+      cursor = if before.has_cursor { before.app } else { was }
+      expect player.app.game == before.app.game and player.app.page == was.page
+      expect player.app.measure == cursor.measure and player.app.side == cursor.side
+    } else if key == "u" {
+      expect player.app == was
+    } else if now.practice != then.practice or now.stage != then.stage {
+      past.clear()
+    } else if now.selection != then.selection or now.notebook != then.notebook {
+      past.push(Before { app: was, has_cursor: "hlHLx".contains(key) })
+    }
+  }
 }

@@ -34,7 +34,10 @@ fn main() {
     ("j".repeat(53), "116 GeV to"),
     ("b", "Pass every row"),
     ("{"lh".repeat(50)}LLLLL\tHHHHH", "170 GeV"),
-    ("b\ro", "Open the box?"),
+    ("u".repeat(109), "Took back a move of Mass's lower limit."),
+    ("bdu", "Brought back page 1."),
+    ("uu", "Nothing to undo."),
+    ("\ro", "Open the box?"),
     ("y", "claim a discovery"),
     ("", "Fair σ"),
     ("w", "The verdict on seed"),
