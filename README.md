@@ -42,7 +42,7 @@ A table's *reach* is the significance that it gives a typical box that has the p
 These hold for calls that return. Each says where its proof stops.
 
 **The box**
-- No action changes what's in the box, and opening it shows that very sample. No key swaps or rewinds the game, except to start the next hunt after a verdict, and no purchase, opening or decision is tried on a copy and thrown away. That's proved of the view. That main keeps the state that the view leaves is only tested.
+- No action changes what's in the box, and opening it shows that very sample. No key swaps the game, except to start the next hunt after a verdict. No purchase, opening or decision is taken back, even by u, or tried on a copy and thrown away. That's proved of the view. That main keeps the state that the view leaves is only tested.
 - A random seed is two numbers, drawn separately. The hunt and the practice data come from the first alone, and whether the particle exists from the second alone. That doesn't go for a `--seed` of one number, whose box a player could work out from the screen by searching.
 - Two games that differ only in their boxes and seeds show the interface the same state, after any actions short of opening them. If their boxes hold the same collisions, that lasts until the decision. A game gives out its seed only with the verdict. Each later hunt has a fresh random seed, which the interface keeps only inside that game. That main doesn't show the first seed is only tested.
 - The interface has no other way into a game. The box and the seed are private to src/game.stet, and package.stet lists the functions there that others may call. No game, even a copy, is opened except after y in the dialog that asks, or judged except after c or w once it's been counted. That the screens are then alike is only tested.
@@ -62,11 +62,16 @@ These hold for calls that return. Each says where its proof stops.
 - The result after m comes from the collisions that were just added, and from no others. The forecast's arithmetic and the wording are only tested.
 
 **The notebook**
-- A table is saved on the lowest free page, unless it's already on a page or none is free. An m that buys data saves it first. Only saving and deleting change a hunt's notebook, and neither does from the opening on. Only d in the notebook deletes, and only the picked page.
-- Until it's deleted, a page has exactly the table that was saved. Loading it sets that table and changes nothing else in the game, and does nothing between the opening and the decision.
+- A table is saved on the lowest free page, unless it's already on a page or none is free. An m that buys data saves it first. Only saving, deleting and undoing change a hunt's notebook, and none of them does from the opening on. Only d in the notebook deletes, and only the picked page.
+- Until it's deleted or its save is taken back, a page has exactly the table that was saved. Loading it sets that table and changes nothing else in the game but the steps to undo, and does nothing between the opening and the decision.
 - A page's test counts every practice collision that was bought after it was saved, and none from before, and its fair forecast is made from just those. A table has that test only if its limits are exactly the page's.
-- Saving and deleting change neither the box, the practice data nor the verdict. The notebook is part of the state that's the same whatever a sealed box holds.
-- That s and Enter do the saving and the loading, that no key puts back an earlier copy of the notebook, and what the screens show of it, are only tested.
+- Saving, deleting and undoing change neither the box, the practice data nor the verdict. The notebook is part of the state that's the same whatever a sealed box holds.
+- That s and Enter do the saving and the loading, that no key but u puts back an earlier copy of the notebook, and what the screens show of it, are only tested.
+
+**Undo**
+- Setting a table, saving or deleting is one step if it changes the table or a page, and is none if it doesn't. A purchase, the opening and the decision each leave nothing to undo.
+- Undoing takes back just the latest step, and gives back exactly the game as it was before it: the table, and each page with its number and its test. That holds for any number of steps and undos. With no step left, it changes nothing in the game. Only u undoes.
+- That each key makes at most one step, where u works, where it puts the cursor and what the screen says are only tested.
 
 ## What's only tested
 - The other keys, and the drawing. The counts, bars and forecasts at each stage, the notebook's list, and every line of the report, are compared with a plain model. Two worlds with different boxes and seeds get the same keys, and have to look alike, in color too. So do their notebooks once the boxes are open.

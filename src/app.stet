@@ -260,6 +260,19 @@ pub fn App.delete_page(edit self) {
 pub fn App.undo(edit self) {
   claim before Game.act(_, action) { action is :undo }
 
+  // The latest step is taken back, and no other. If there's none, the game stays as it is.
+  spec was = old @game.desk
+  claim if was.history is :latest(step, earlier) {
+    identical(@game.desk, Desk {
+      ..was,
+      selection: step.selection,
+      notebook: step.notebook,
+      history: earlier.value,
+    })
+  } else {
+    identical(@game, old @game) and @undone == "Nothing to undo."
+  }
+
   :latest(step, _) = @game.desk.history else return @announce("", undone: "Nothing to undo.")
   change = step.change
   @game.act(:undo)

@@ -50,6 +50,7 @@ fn show_briefing(edit app: App) {
 fn show_notebook(edit app: App) {
   claim follows(old app, app)
   claim before App.delete_page(_) { last ui.is_pressed(:char('d')) returned true }
+  claim before App.undo(_) { last ui.is_pressed(:char('u')) returned true }
 
   dialog("Notebook", () => {
     notebook_view.show(app.game.desk, app.page)

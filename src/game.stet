@@ -103,6 +103,9 @@ pub type Game { pub readonly desk: Desk, box: Experiment, seed: Seed }
   claim every method {
     if old @desk.stage is not :sealed { @desk.notebook == old @desk.notebook }
   }
+  // No step from before the opening is left to take back.
+  claim if @desk.stage is :opened(_) { @desk.history is :empty }
+  claim if @desk.stage is :judged(_, _) { history.keeps_notebook(@desk.history, @desk.notebook) }
   // A verdict is final.
   claim every method {
     if old @desk.stage is :judged(_, _) { identical(@desk.stage, old @desk.stage) }
@@ -253,6 +256,18 @@ pub fn Game.act(edit self, action: Action) {
     @desk.notebook == was.notebook
   }
 
+  // Nothing from before a purchase, the opening or the decision can be taken back. Any other action
+  // is one step if it changes the table or a page, and otherwise changes nothing at all.
+  claim if price is not none or not identical(@desk.stage, was.stage) {
+    @desk.history is :empty
+  } else if action is :undo {
+    identical(@desk, rewound(was, 1))
+  } else if @desk.selection != was.selection or @desk.notebook != was.notebook {
+    identical(rewound(@desk, 1), was)
+  } else {
+    identical(@desk, was)
+  }
+
   // The decision is all that can follow, so no edit can inform it.
   claim if old @desk.stage is :opened(_) {
     if action is :decide(decision) {
@@ -293,6 +308,53 @@ pub fn Game.act(edit self, action: Action) {
   }
 }
 
+// The desk before its latest steps, or as many of them as there are.
+spec fn rewound(desk: Desk, steps: Int) -> Desk {
+  if steps <= 0 { return desk }
+  :latest(step, earlier) = desk.history else return desk
+  rewound(
+    Desk { ..desk, selection: step.selection, notebook: step.notebook, history: earlier.value },
+    steps - 1,
+  )
+}
+
+// From any point in a game, take any steps and undo any of them. One undo for each that's left
+// gives back that very game, and so its table, and each page with its number and its test.
+pub fn undo_retraces(take game: Game, actions: [Action]) -> ProofOnly<Bool> {
+  require not actions.any(action => action is :buy_practice | :open | :decide(_))
+  claim result
+
+  start = copy game
+  var steps = 0
+  for action in actions {
+    invariant steps >= 0 and is_steps_after(start, game, steps)
+
+    if action is :undo and steps == 0 { continue }
+    Desk { selection, notebook: had, .. } = copy game.desk
+    game.act(action)
+    if action is :undo {
+      steps -= 1
+    } else if game.desk.selection != selection or game.desk.notebook != had {
+      steps += 1
+    }
+  }
+
+  while steps > 0 {
+    invariant steps >= 0 and is_steps_after(start, game, steps)
+
+    game.act(:undo)
+    steps -= 1
+  }
+
+  proof_only(identical(game, start))
+}
+
+spec fn is_steps_after(was: Game, now: Game, steps: Int) -> Bool {
+  identical(now.box, was.box)
+    and now.seed == was.seed
+    and identical(rewound(now.desk, steps), was.desk)
+}
+
 // Two games that differ only in their boxes and seeds look alike after any actions short of
 // opening.
 pub fn box_is_hidden(take a: Game, take b: Game, actions: [Action]) -> ProofOnly<Bool> {
@@ -327,8 +389,9 @@ pub fn truth_is_hidden(take a: Game, take b: Game, actions: [Action]) -> ProofOn
   proof_only(identical(a.desk, b.desk))
 }
 
-// Once s or m has put a table on a page, and until that page is deleted, the page has that very
-// table. Its test counts every collision that has been bought since, and none from before.
+// Once s or m has put a table on a page, and until that page is deleted or that save is taken back,
+// the page has that very table. Its test counts every collision that has been bought since, and
+// none from before.
 pub fn page_is_fair(
   take game: Game,
   first: Action,
@@ -341,11 +404,16 @@ pub fn page_is_fair(
   claim result
 
   Desk { selection, practice: had, .. } = copy game.desk
+  page = notebook.Page { selection, saved_at: had.hours_spent }
   game.act(first)
   for action in later {
-    invariant game.desk.notebook.pages[slot]
-      == notebook.Page { selection, saved_at: had.hours_spent }
+    invariant game.desk.notebook.pages[slot] == page
+    invariant history.keeps_page(game.desk.history, slot, page)
     invariant keeps_data(had, game.desk.practice)
+
+    if action is :undo and game.desk.history is :latest(step, _) and step.change == :saved(slot) {
+      break
+    }
 
     game.act(action)
   }
@@ -371,7 +439,8 @@ spec fn counts_all(tally: fair_test.Tally, sample: [Collision], selection: Selec
     and tally.passed == sample.count(event => counts.survives(event, selection.limits))
 }
 
-// A player who saves and deletes pages ends with the same box, data and verdict as one who doesn't.
+// A player who saves, deletes and undoes ends with the same box, data and verdict as one who only
+// sets the same tables.
 pub fn notebook_is_harmless(take game: Game, actions: [Action]) -> ProofOnly<Bool> {
   claim result
 
@@ -380,12 +449,17 @@ pub fn notebook_is_harmless(take game: Game, actions: [Action]) -> ProofOnly<Boo
     invariant is_alike_but_for_notebook(game, plain)
 
     game.act(action)
-    if action is not :save | :delete(_) { plain.act(action) }
+    match action {
+      :save | :delete(_) => {}
+      :undo => plain.act(:set(game.desk.selection, :load))
+      else => plain.act(action)
+    }
   }
 
   proof_only(is_alike_but_for_notebook(game, plain))
 }
 
 spec fn is_alike_but_for_notebook(a: Game, b: Game) -> Bool {
-  identical(a.box, b.box) and identical(a.desk, Desk { ..b.desk, notebook: a.desk.notebook })
+  identical(a.box, b.box)
+    and identical(a.desk, Desk { ..b.desk, notebook: a.desk.notebook, history: a.desk.history })
 }

@@ -28,8 +28,9 @@ claim never uses App.decide except [view.opened_keys]
 // Nor is computing time spent in any other way.
 claim never uses App.buy_practice except [view.sealed_keys]
 
-// Nor is a page deleted.
+// Nor is a page deleted, or a step taken back.
 claim never uses App.delete_page except [dialogs.show_notebook]
+claim never uses App.undo except [view.undo_key, dialogs.show_notebook]
 
 // Hunts for a rare particle. Tune limits on practice data, then open the box once.
 data Options {

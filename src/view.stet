@@ -26,7 +26,8 @@ const summary_end = summary_top + summary_view.height
 
 // This runs again after every key or timer, so the state only changes inside a handler.
 pub fn show(edit app: App) {
-  // No handler takes anything back, or tries it out on a copy that it then throws away.
+  // No handler takes back a purchase, an opening or a decision, or tries one out on a copy that it
+  // then throws away.
   claim follows(old app, app)
   claim every App.buy_practice(done) returned _ { follows(done, app) }
   claim every App.open_box(done) returned _ { follows(done, app) }
@@ -42,7 +43,7 @@ pub fn show(edit app: App) {
 
     if is_typed('?') { app.dialog = :briefing }
     if is_typed('b') { app.open_notebook() }
-    if is_typed('u') { app.undo() }
+    undo_key(edit app)
     cursor_keys(edit app)
     limit_keys(edit app)
     match app.game.desk.stage {
@@ -83,6 +84,13 @@ fn limit_keys(edit app: App) {
   if ui.is_pressed(:left, mods: :shift) or is_typed('H') { app.move_limit(-stride) }
   if ui.is_pressed(:right, mods: :shift) or is_typed('L') { app.move_limit(stride) }
   if is_typed('x') { app.clear_row() }
+}
+
+fn undo_key(edit app: App) {
+  claim follows(old app, app)
+  claim before App.undo(_) { last is_typed('u') returned true and App.undo never called }
+
+  if is_typed('u') { app.undo() }
 }
 
 fn sealed_keys(edit app: App) {
