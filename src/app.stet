@@ -31,7 +31,8 @@ pub type App {
   // For suspense, an opened box is counted a little at a time. This many collisions are left.
   pub readonly uncounted: Size = 0,
 }
-  // Until the next hunt, the interface stays with one game, and can't rewind it or draw it again.
+  // Until the next hunt, the interface stays with one game, and can't draw it again, or rewind it
+  // past a purchase, the opening or the decision.
   claim every method except [next_hunt] { game.follows(old @game, @game) }
   claim every method except [next_hunt] { @earlier == old @earlier }
   claim every method except [next_hunt, buy_practice] {
