@@ -333,7 +333,9 @@ test "the notebook and the fair test agree with plain pages, whatever the player
   steps: Steps,
 ) {
   var player = tuned(seed), pages = List<PlainPage?>.filled(9, none)
-  var past = List<(Selection, List<PlainPage?>)>()
+
+  // The table and the pages before each step. The first step loaded the par table.
+  var past: List<(Selection, List<PlainPage?>)> = [(Selection.new(), copy pages)]
   for step in steps {
     (was, had) = (copy player.app.game.desk, copy pages)
     _ = player.press(match step {
