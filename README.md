@@ -36,47 +36,55 @@ Buying data, opening the box and deciding are final, so u goes back only as far 
 | You claim it | 100 points per σ of evidence in the box, and 300 more from 3σ up | -500 |
 | You withhold | 0 | 100 points per σ of your table's reach |
 
-A table's *reach* is the significance that it gives a typical box that has the particle. Both reach and evidence use the true background, and not your forecast. Each hour of computing costs 10 points.
+A table's *reach* is the significance that it gives a typical box that has the particle. Both reach and evidence use the true background, and not your forecast, and below zero they count as zero. Each hour of computing costs 10 points.
 
 ## What's proved
-These hold for calls that return. Each says where its proof stops.
+The proofs are about the game's state. What the screen shows of it is only tested, and so is which key does what, except where a rule names the key. They don't rule out a crash or a hang. The next section has the other gaps.
 
 **The box**
-- No action changes what's in the box, and opening it shows that very sample. No key swaps the game, except to start the next hunt after a verdict. No purchase, opening or decision is taken back, even by u, or tried on a copy and thrown away. That's proved of the view. That main keeps the state that the view leaves is only tested.
-- A random seed is two numbers, drawn separately. The hunt and the practice data come from the first alone, and whether the particle exists from the second alone. That doesn't go for a `--seed` of one number, whose box a player could work out from the screen by searching.
-- Two games that differ only in their boxes and seeds show the interface the same state, after any actions short of opening them. If their boxes hold the same collisions, that lasts until the decision. A game gives out its seed only with the verdict. Each later hunt has a fresh random seed, which the interface keeps only inside that game. That main doesn't show the first seed is only tested.
-- The interface has no other way into a game. The box and the seed are private to src/game.stet, and package.stet lists the functions there that others may call. No game, even a copy, is opened except after y in the dialog that asks, or judged except after c or w once it's been counted. That the screens are then alike is only tested.
+- Nothing that you do changes what's in the box, and opening it gives you that very sample.
+- Until you open it, nothing that the screen can read depends on what's in it.
+- Opening reveals the list of collisions and no more. The seed, and which collisions are signal, are kept back until you decide. That the list is shuffled, so that its order doesn't give the signal away, is only tested.
+- Only y opens the box, in the dialog that asks. Only c claims and only w withholds, once the box has been counted.
+- No key takes back a purchase, the opening or the decision, or tries one out in secret. You can't move on to another hunt before the verdict.
+- Each hunt after the first gets a fresh random seed of two separate numbers. The first number alone decides what the particle is like and makes the practice data, and the second alone decides whether it exists. If you give `--seed` just one number, the box follows from it, and a search could work it out from the screen.
 
 **The counts**
-- The functions that count survivors for the rows, the total and the plots are exact. No order of the limits changes a count, and another limit never raises one. Which sample and limits the screen gives them, and where it puts the answers, are only tested.
-- Setting a limit changes just that row, and works at any time but between the opening and the decision.
+- The survivors for the rows, the total and the plots are counted exactly. That each count is made from the right sample and limits is only tested.
+- The order of the limits never changes a count, and another limit never raises one.
+- Setting a limit changes just one row, and works at any time but between the opening and the decision.
 
 **The score**
-- The box opens once and is judged once. The verdict comes from the box, the table as it was frozen, the computing time and the decision, and no later action changes it.
-- Given the evidence and the reach, the points are exactly those under Scoring. A false claim always scores below zero, a wrong decision never scores more than the right one, and more computing time for the same result always scores less.
-- The total is the sum of the scores of all the sitting's hunts, however many there are.
-- Every hunt has a table whose reach, as the game works it out, is at least 5σ. The particle is made commoner until that holds, so the rule is checked as each hunt is made. That this ends, and that real boxes bear it out, are only tested.
+- The box opens once and is judged once. The verdict comes from the box, your frozen table, the computing time and your decision, and nothing changes it afterward.
+- Given the evidence and the reach, the points are exactly those under Scoring.
+- A false claim always scores below zero, and a wrong decision never scores more than the right one. More computing time for the same result always scores less.
+- The total is the sum of the scores of all the sitting's hunts.
+- Every hunt has a table whose reach, as the game works it out, is at least 5σ. This is checked as each hunt is made, and the particle is made commoner until it holds.
 
 **Practice**
-- Computing time is spent only when you press m and can pay. You have just the amount of practice data that you paid for, and none is lost or replaced. Only a game can make or double a practice sample.
-- The result after m comes from the collisions that were just added, and from no others. The forecast's arithmetic and the wording are only tested.
+- Computing time is spent only when you press m and can pay.
+- You have just the amount of practice data that you paid for, and none is lost or replaced.
+- The result that m gives for "the fresh data alone" comes from just the collisions that it added.
 
 **The notebook**
-- A table is saved on the lowest free page, unless it's already on a page or none is free. An m that buys data saves it first. Only saving, deleting and undoing change a hunt's notebook, and none of them does from the opening on. Only d in the notebook deletes, and only the picked page.
-- Until it's deleted or its save is taken back, a page has exactly the table that was saved. Loading it sets that table and changes nothing else in the game but the steps to undo, and does nothing between the opening and the decision.
+- A table is saved on the lowest free page, unless it's already on a page or none is free. An m that buys data first saves the table in the same way.
+- A page keeps exactly the table that was saved, until you delete it or take back the save. Only d in the notebook deletes, and only the picked page. From the opening on, no page changes.
+- Loading a page sets exactly its table, and changes no page, data or score. Between the opening and the decision it does nothing.
 - A page's test counts every practice collision that was bought after it was saved, and none from before, and its fair forecast is made from just those. A table has that test only if its limits are exactly the page's.
-- Saving, deleting and undoing change neither the box, the practice data nor the verdict. The notebook is part of the state that's the same whatever a sealed box holds.
-- That s and Enter do the saving and the loading, that no key but u puts back an earlier copy of the notebook, and what the screens show of it, are only tested.
+- Saving, deleting and undoing change neither the box, the practice data nor a verdict.
 
 **Undo**
-- Setting a table, saving or deleting is one step if it changes the table or a page, and is none if it doesn't. A purchase, the opening and the decision each leave nothing to undo.
-- Undoing takes back just the latest step, and gives back exactly the game as it was before it: the table, and each page with its number and its test. That holds for any number of steps and undos. With no step left, it changes nothing in the game. Only u undoes.
-- That each key makes at most one step, where u works, where it puts the cursor and what the screen says are only tested.
+- Setting a table, saving or deleting is one step if it changes the table or a page, and otherwise isn't a step. That one key makes at most one step is only tested.
+- Undoing takes back just the latest step, and gives back exactly the game before it: the table, and each page with its number and its test. That holds however many steps you undo.
+- A purchase, the opening and the decision each leave nothing to undo. Undoing then changes nothing.
+- Only u undoes a step. That no other key puts back an earlier table or page by mistake is only tested.
 
 ## What's only tested
-- The other keys, and the drawing. The counts, bars and forecasts at each stage, the notebook's list, and every line of the report, are compared with a plain model. Two worlds with different boxes and seeds get the same keys, and have to look alike, in color too. So do their notebooks once the boxes are open.
-- The simulation: that the box and each purchase of practice data follow the true odds and aren't repeats, and that games with the particle start like those without it.
-- The arithmetic of the true odds, the forecasts and the significances, including the fair σ.
+- The other keys, including which row they edit and where u works and puts the cursor.
+- The drawing and the messages. The counts, bars and forecasts at each stage, the notebook's list, and every line of the report, are compared with a plain model. Two worlds with different boxes and seeds get the same keys, and have to look alike, in color too. So do their notebooks once the boxes are open.
+- The program's outer loop: that the first hunt's seed is random and isn't shown early, and that the game is kept from one key to the next.
+- The simulation: that the particle exists in half of all hunts, that the box and each purchase of practice data follow the true odds and aren't repeats, and that games with the particle start like those without it.
+- The arithmetic of the true odds, the forecasts and the significances, including the fair σ and the evidence and reach that you're scored on. Also that making a hunt ends, and that real boxes bear out its 5σ.
 - The balance. Robots play many hunts, to check that overfitting loses, that data is worth buying up to a point, and that guessing earns next to nothing.
 
 Indexes and arithmetic that aren't proved safe are checked at run time.
