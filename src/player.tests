@@ -89,12 +89,26 @@ pub const table_a = [
   Limit { measure: :flight, low: 17, high: 40 },
 ]
 
+// Table A with Flight path cleared.
+pub const table_b = [table_a[0], table_a[1], table_a[2]]
+
 // Mass 164 to 180 GeV, Energy 130 to 300 GeV, Missing energy 42 to 114 GeV and Tracks 2 to 25.
 pub const table_c = [
   Limit { measure: :mass, low: 32, high: 40 },
   Limit { measure: :energy, low: 26 },
   Limit { measure: :missing, low: 21, high: 57 },
   Limit { measure: :tracks, high: 23 },
+]
+
+// Mass 152 to 164 GeV, Energy 145 to 295 GeV, Angle 0° to 108°, Missing energy 0 to 118 GeV,
+// Tracks 2 to 21 and Flight path 10 to 600 µm.
+pub const table_d = [
+  Limit { measure: :mass, low: 26, high: 32 },
+  Limit { measure: :energy, low: 29, high: 59 },
+  Limit { measure: :angle, high: 36 },
+  Limit { measure: :missing, high: 59 },
+  Limit { measure: :tracks, high: 19 },
+  Limit { measure: :flight, low: 1 },
 ]
 
 // Page 1 has table A, after two purchases. Page 2 has A with Flight path cleared, after one.
