@@ -1,5 +1,10 @@
 // A forecast or a promise is thin if it rests on fewer than ten practice background collisions.
-import ./player { dialog_lines, line_with, pages, starting, table_a, table_b, table_c, table_d }
+import ./game { Desk }
+import ./model
+import ./notebook { Page }
+import ./player {
+  Player, dialog_lines, line_with, pages, starting, table_a, table_b, table_c, table_d,
+}
 
 const legend = "? marks a promise that rests on fewer than ten practice collisions."
 
@@ -93,4 +98,123 @@ test "the help never covers a warning and leaves its forecast showing, in a tall
   player.session.resize((80, each(42..52)))
   screen = player.press(each("?", "oy\r?"))
   expect screen.contains("4.0 ± 4.0") == screen.contains("rests on 1 practice collision")
+}
+
+// What a figure is about: the table on all the data, its fair test, or the half that m last bought.
+type Subject = own | fair | fresh
+
+// Every line that has a forecast or a σ must be listed here, so a new one can't go unchecked.
+fn subject_of(line: Str) -> Subject? {
+  has_sigma = line.words().any(word => word.cut_text("σ") is (number, some(_)) and number.has('.'))
+  if not has_sigma and not line.contains("±") { return none }
+  if ["Fair forecast:", "Its fair promise"].any(text => line.contains(text)) { return :fair }
+  if line.contains("Your table promised") { return :fresh }
+
+  // The last two are the meter, with its mark at 3σ.
+  if ["Forecast", "Your table promises", "·3", "█3"].any(text => line.contains(text)) {
+    return :own
+  }
+
+  panic("what does this rest on? {line}")
+}
+
+fn test_support(desk: Desk, page: Page) -> Int {
+  model.passing(desk.practice.background[1000 * (1 + page.saved_at)..], page.selection.limits)
+}
+
+fn support(desk: Desk, subject: Subject) -> Int {
+  (background, limits) = (desk.practice.background, desk.selection.limits)
+  match subject {
+    :own => model.passing(background, limits)
+    :fresh => model.passing(background[background.size / 2..], limits)
+    :fair => {
+      kept = desk.notebook.pages.filter_map(page => page)
+      [page] = kept.filter(page => page.selection == desk.selection) else panic("it has a page")
+      test_support(desk, page)
+    }
+  }
+}
+
+// A warning is taken to be about the nearest figure before it, as a reader would take it.
+fn expect_true_warnings(screen: Str, desk: Desk) {
+  var due = Set<(Subject, Int)>(), given = Set<(Subject, Int)>(), latest: Subject? = none
+  for line in screen.lines() {
+    if subject_of(line) is some(subject) {
+      latest = subject
+      if support(desk, subject) < 10 { due.add((subject, support(desk, subject))) }
+    }
+
+    if line.cut_text("rests on ") is (_, some(rest)) {
+      (number, some(noun)) = rest.cut(' ') else panic("a warning is cut off: {line}")
+      count = number.to_int() else panic("a warning has no count: {line}")
+      expect noun.starts_with(if count == 1 { "practice collision" } else { "practice collisions" })
+      given.add((latest else panic("a warning is about nothing: {line}"), count))
+    }
+  }
+
+  expect given == due and not screen.contains("σ?")
+}
+
+fn expect_true_marks(screen: Str, desk: Desk) {
+  lines = dialog_lines(screen)
+  var promises = 0
+  for slot, kept in desk.notebook.pages {
+    page = kept else continue
+    var due: List<Bool> = [model.passing(desk.practice.background, page.selection.limits) < 10]
+    if page.saved_at < desk.practice.hours_spent { due.push(test_support(desk, page) < 10) }
+    shown = lines[2 + slot].words().filter(word => word.contains("σ"))
+    expect shown.map(word => word.ends_with("σ?")) == due
+    promises += due.size
+  }
+
+  expect screen.count("σ") == promises and not screen.contains("±")
+  expect warnings(screen) == if screen.contains("σ?") { [legend] } else { [] }
+}
+
+fn expect_warned(edit player: Player) {
+  screen = player.press("")
+  desk = player.app.game.desk
+  if desk.stage is :judged(_, _) { return }
+  if screen.contains("test background") {
+    expect_true_marks(screen, desk)
+  } else {
+    expect_true_warnings(screen, desk)
+  }
+}
+
+table Move | keys: Str {
+  tighten  | "l"
+  loosen   | "H"
+  clear    | "xj"
+  save     | "s"
+  buy      | "m"
+  undo     | "u"
+}
+
+type Moves = List<Move> where it.size <= 6
+
+test "before the verdict, each screen warns of just the thin figures that it gives" (
+  seed: u32,
+  moves: Moves,
+  rows: u8,
+) {
+  // The par table passes about ten of the first few thousand, so there are figures on both sides.
+  var player = starting(seed, [])
+  player.app.load(player.app.game.desk.hunt.par)
+  player.session.resize((80, 24 + Int(rows) % 32))
+  for move in moves {
+    _ = player.press(move.keys)
+    expect_warned(edit player)
+  }
+
+  // At each stage, try every key that the screen listens for, including any that's added later.
+  for keys in ["", "m", "o", "y", "\r"] {
+    _ = player.press(keys)
+    expect_warned(edit player)
+    for event in player.session.active_events() {
+      var tried = copy player
+      tried.session.send_event(event)
+      expect_warned(edit tried)
+    }
+  }
 }
