@@ -17,6 +17,7 @@
 11. The notebook tells me nothing about a sealed box, and changes neither the box nor a score.
 12. When u takes back a step, my table and my pages are exactly as they were before it.
 13. A deleted page that u brings back has its own number and its whole test.
+14. Before the verdict, I'm warned of every thin forecast or promise on the screen that gives it, and of no other.
 
 ## Other rules
 - Readings and limits are whole steps on a scale of 61. A reading that's right on a limit is kept, and a limit stops at its row's other end.
@@ -25,7 +26,11 @@
 - The particle exists in half of all hunts. The numbers of signal and background collisions in a box vary as Poisson counts do.
 - In each hunt the particle differs from the background in mass and three other measurements. The other two are decoys.
 - Practice starts with 50 signal and 1,000 background collisions. Doubling it costs 1, 2, 4, 8 and then 16 hours, out of 31 for each hunt.
-- If no practice background survives, the forecast supposes that half a collision did. A forecast that rests on fewer than ten gets a warning.
+- If no practice background survives, the forecast supposes that half a collision did.
+- A forecast or promise is *thin* if it rests on fewer than ten practice background collisions. A thin forecast gets the warning "rests on N practice collisions" at the table, in the question before opening and in the open box, and so does a thin fair one. In the open box, each warning has a line under its own forecast, which the plot gives up.
+- If m's figure for the fresh data is thin, its message says how many that rests on. The earlier promise that it recalls has no warning, and nor has the report.
+- At every stage, the notebook puts "?" straight after each thin promise, in both columns, and says what that means whenever it shows one.
+- While a dialog is open, the lines below the table are left out if they have a warning, since the dialog could cover just that.
 - A forecast's ± is one standard deviation of its error, from the practice sample's size alone. It supposes that at least one practice collision passes and one fails, and leaves out the box's own luck.
 - Significance, other than the fair σ, is the Poisson likelihood ratio, rounded to a tenth. It leaves out the forecast's uncertainty, which is shown beside it for the player to weigh. Below zero it earns no points, and costs none.
 - A number with ~ is practice background scaled to the size of the box, and not a count.
@@ -36,7 +41,7 @@
 - Deleting a page leaves the others their numbers, and a table that's saved again starts afresh. Editing the table never changes a page.
 - A page's test sample is all the practice data bought since it was saved, and until there is some the page is untested. Its fair forecast follows the usual forecast's rules, on that sample alone.
 - The notebook hides the table and the plot, and opens at page 1. It lists each page's promise on all the practice data, what passes of its test sample and its fair promise, and shows the picked page's limits. Enter and d do nothing on an empty page.
-- A table has a fair test when its limits are exactly a tested page's. The question before opening gives its fair promise, with the warning if that rests on fewer than ten. The counted box gets its fair forecast and fair σ, and the report its fair background, promise and σ. Otherwise each says "untested".
+- A table has a fair test when its limits are exactly a tested page's. The question before opening gives its fair promise. The counted box gets its fair forecast and fair σ, and the report its fair background, promise and σ. Otherwise each says "untested".
 - If n collisions pass in the box, k pass of the test sample's background, and t is that background's size over 4,000, the fair σ is √(2n·ln(n(1+t)/(n+k)) + 2k·ln(k(1+t)/(t(n+k)))). It's rounded to a tenth, and negative when n·t < k. A term whose count is zero is zero.
 - From the opening on, nothing is saved or deleted. Until the decision, the notebook can be read but not loaded from, and shows nothing from the box. Afterward each page also shows its true reach, and can be loaded, for no points.
 - A step is one key that changed the table or a page: a move, an x, a load, an s or a d. A key that changed neither isn't one. u takes steps back, latest first and however many there are, and there's no redo.

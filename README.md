@@ -4,7 +4,9 @@ A particle hunting game for the terminal. A rare particle may be hiding among so
 
 The practice sample is small, so tight limits can promise 8σ by fitting its accidents, and then let through enough real background to look like a particle. More practice data shows that up, but computing time costs points.
 
-The notebook keeps up to nine tables. Practice data that you buy after saving a table had no part in choosing it, so it's a *fair test*, which gives the table a *fair promise*. Once the box is counted, the table also gets a *fair σ*, which allows for the size of that test. Picking the best of several tested pages still flatters it a little, since the tests then had a part in the choice.
+The notebook keeps up to nine tables. Practice data that you buy after saving a table had no part in choosing it, so it's a *fair test*, which gives the table a *fair promise*. Once the box is counted, the table also gets a *fair σ*, which allows for the size of that test. Picking the best of several tested pages still flatters it, since the tests then had a part in the choice. That can be by a whole σ or more.
+
+A forecast or promise that rests on fewer than ten practice background collisions is *thin*, and can be far too good, even if it's a fair one. Until the verdict, each screen that gives one says how many it rests on, except for the notebook, which marks it with "?".
 
 ## Running it
 It needs a UTF-8 terminal of at least 80 by 24.
@@ -82,6 +84,7 @@ The proofs are about the game's state. What the screen shows of it is only teste
 ## What's only tested
 - The other keys, including which row they edit and where u works and puts the cursor.
 - The drawing and the messages. The counts, bars and forecasts at each stage, the notebook's list, and every line of the report, are compared with a plain model. Two worlds with different boxes and seeds get the same keys, and have to look alike, in color too. So do their notebooks once the boxes are open.
+- The warnings. In drawn hunts and window sizes, each screen before the verdict has to warn of just the thin figures that it gives.
 - The program's outer loop: that the first hunt's seed is random and isn't shown early, and that the game is kept from one key to the next.
 - The simulation: that the particle exists in half of all hunts, that the box and each purchase of practice data follow the true odds and aren't repeats, and that games with the particle start like those without it.
 - The arithmetic of the true odds, the forecasts and the significances, including the fair σ and the evidence and reach that you're scored on. Also that making a hunt ends, and that real boxes bear out its 5σ.
@@ -101,5 +104,5 @@ Indexes and arithmetic that aren't proved safe are checked at run time.
 | app, view, main | The interface's state, its keys and the terminal |
 | table_view, summary_view, plot_view, sheet, paint | The parts of the screen |
 | dialogs, briefing, notebook_view, report | What covers it |
-| seal.tests, screens.tests, keeping.tests, undoing.tests, balance.tests | The tests that span modules: two worlds, the screens against the model, the notebook's keys, u, and the robots |
+| seal.tests, screens.tests, keeping.tests, undoing.tests, warning.tests, balance.tests | The tests that span modules: two worlds, the screens against the model, the notebook's keys, u, the warnings, and the robots |
 | player.tests, model.tests | Their helpers, and the plain model |

@@ -1,6 +1,6 @@
 // The state of the interface, and what the player can do to it.
 import ./collision { Measure, measure_count }
-import ./forecast
+import ./forecast { Forecast }
 import ./game { Desk, Game }
 import ./history { Change, Edit }
 import ./notebook { Place, Slot, page_count }
@@ -157,7 +157,7 @@ pub fn App.buy_practice(edit self) {
     added_signal = @game.desk.practice.signal[was.practice.signal.size..]
     added_background = @game.desk.practice.background[was.practice.background.size..]
     tested = forecast.of(was.hunt, added_signal, added_background, was.selection)
-    @notice == test_result(was.forecast().promise(), tested.promise())
+    @notice == test_result(was.forecast().promise(), tested)
   }
 
   // The table is saved first, as it would be by `save_table`.
@@ -183,12 +183,15 @@ pub fn App.buy_practice(edit self) {
     desk.practice.background[background..],
     desk.selection,
   )
-  @announce(test_result(promised, fresh.promise()), saved: place)
+  @announce(test_result(promised, fresh), saved: place)
 }
 
-fn test_result(promised: Tenths, fresh: Tenths) -> Text {
-  "Your table promised {sigma.label(promised)}. "
-    + "On the fresh data alone, it gives {sigma.label(fresh)}."
+fn test_result(promised: Tenths, fresh: Forecast) -> Text {
+  figure = sigma.label(fresh.promise())
+  "Your table promised {sigma.label(promised)}. " + match fresh.warning() {
+    some(warning) => "The fresh {figure} {warning}."
+    none => "On the fresh data alone, it gives {figure}."
+  }
 }
 
 pub fn App.open_box(edit self) {

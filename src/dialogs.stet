@@ -77,9 +77,11 @@ fn confirm_opening(edit app: App) {
   claim before App.open_box(_) { last ui.is_pressed(:char('y')) returned true }
 
   dialog("Open the box?", () => {
+    told = app.game.desk.forecast()
     ui.text(
-      "Your table promises {sigma.label(app.game.desk.forecast().promise())}. Opening the box freezes it, and there's no second try."
+      "Your table promises {sigma.label(told.promise())}. Opening the box freezes it, and there's no second try."
     )
+    if told.warning() is some(warning) { ui.label("That promise {warning}.", style: paint.warning) }
     ui.label("")
     show_fair_promise(app.game.desk.fair_test(app.game.desk.selection))
     keys("y open it  Esc keep tuning")

@@ -53,10 +53,12 @@ pub fn Forecast.promise(self) -> Tenths { sigma.of(@signal + @background, @backg
 // How significant a count from the box appears, if the forecast's background is right.
 pub fn Forecast.apparent(self, count: Size) -> Tenths { sigma.of(F64(count), @background) }
 
-// A forecast that rests on fewer practice collisions than this gets a warning.
 const thin_support = 10
 
+// Until the verdict, any screen that gives a thin forecast or its promise has to warn of it.
+pub fn Forecast.is_thin(self) -> Bool { @support < thin_support }
+
 pub fn Forecast.warning(self) -> Text? {
-  if @support >= thin_support { return none }
+  if not @is_thin() { return none }
   "rests on {@support.with_noun("practice collision", "practice collisions")}"
 }

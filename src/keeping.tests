@@ -118,13 +118,13 @@ test "picking a page shows its limits, and leaves the table's cursor alone" {
 test "a page that's just been saved is untested" {
   var player = starting(4, table_a)
   _ = player.press("s")
-  expect pages(edit player) == ["1 9.3σ untested"]
+  expect pages(edit player) == ["1 9.3σ? untested"]
 }
 
 test "each page is tested on all the data that's been bought since it was saved" {
   var player = starting(4, table_a)
   _ = player.press("m")
-  expect pages(edit player) == ["1 7.5σ 30 of 50 3 of 1,000 6.4σ"]
+  expect pages(edit player) == ["1 7.5σ? 30 of 50 3 of 1,000 6.4σ?"]
   _ = player.press("kxm")
   expect pages(edit player)
     == ["1 5.8σ 85 of 150 14 of 3,000 5.2σ", "2 4.9σ 62 of 100 18 of 2,000 4.4σ"]
@@ -140,7 +140,7 @@ test "a table that's unchanged between purchases has one page" {
 test "a table can pass nothing of its test sample" {
   var player = starting(4, keeps_nothing)
   _ = player.press("m")
-  expect pages(edit player) == ["1 0.0σ 0 of 50 0 of 1,000 0.0σ"]
+  expect pages(edit player) == ["1 0.0σ? 0 of 50 0 of 1,000 0.0σ?"]
 }
 
 test "the largest test sample fits its columns" {

@@ -2,12 +2,15 @@
 import extra/term_ui as ui
 import ./collision { Measure }
 import ./fair_test { Tally }
-import ./forecast
+import ./forecast { Forecast }
 import ./game { Desk }
 import ./notebook { Page, Slot }
 import ./paint
 import ./selection { Limit }
 import ./sigma
+
+// This follows each thin promise.
+const mark = "?"
 
 pub fn show(desk: Desk, picked: Slot) {
   (over, under) = if desk.stage is :judged(_, _) { ("true", "reach") } else { ("", "") }
@@ -16,9 +19,11 @@ pub fn show(desk: Desk, picked: Slot) {
     columns(["page", "all data", "test signal", "test background", "promise", under]),
     style: paint.faint,
   )
+  var has_mark = false
   for slot, page in desk.notebook.pages {
     number = "{if slot == picked { "▸" } else { " " }} {slot + 1}"
     cells = if page is some(kept) { figures(desk, kept) } else { ["empty"] }
+    if cells.any(cell => cell.ends_with(mark)) { has_mark = true }
     style = if slot == picked {
       paint.strong
     } else if page is none {
@@ -30,8 +35,10 @@ pub fn show(desk: Desk, picked: Slot) {
     ui.label(columns([number] + cells), style: style)
   }
 
+  legend = "{mark} marks a promise that rests on fewer than ten practice collisions."
+  ui.label(if has_mark { legend } else { "" }, style: paint.warning)
+
   // An empty page leaves these lines blank, so that the list doesn't move.
-  ui.label("")
   for measure in Measure.all {
     if desk.notebook.pages[picked] is some(page) {
       show_limit(page.selection.limit(measure))
@@ -43,19 +50,19 @@ pub fn show(desk: Desk, picked: Slot) {
 
 fn figures(desk: Desk, page: Page) -> List<Text> {
   told = forecast.of(desk.hunt, desk.practice.signal, desk.practice.background, page.selection)
-  var cells: List<Text> = [sigma.label(told.promise())]
+  var cells: List<Text> = [promise(told)]
   cells.extend(match fair_test.of(desk.hunt, desk.practice, page) {
-    some(fair) => [
-      out_of(fair.signal),
-      out_of(fair.background),
-      sigma.label(fair.forecast.promise()),
-    ]
+    some(fair) => [out_of(fair.signal), out_of(fair.background), promise(fair.forecast)]
     none => ["", "", "untested"]
   })
 
   // The true odds are kept back until the verdict.
   if desk.stage is :judged(_, _) { cells.push(sigma.label(desk.hunt.reach(page.selection))) }
   cells
+}
+
+fn promise(told: Forecast) -> Text {
+  "{sigma.label(told.promise())}{if told.is_thin() { mark } else { "" }}"
 }
 
 fn out_of(tally: Tally) -> Text {
@@ -65,9 +72,14 @@ fn out_of(tally: Tally) -> Text {
 // These have room for the largest test sample.
 const widths = [4, 12, 16, 18, 10, 8]
 
+// A mark hangs past the end of its column, so that the figures still line up.
 fn columns(cells: [Text]) -> Text {
   var line = ""
-  for at, cell in cells { line.add(cell.pad_start(widths[at])) }
+  for at, cell in cells {
+    end = widths[..=at].sum() + if cell.ends_with(mark) { 1 } else { 0 }
+    line.add(cell.pad_start(end - line.char_count()))
+  }
+
   line
 }
 

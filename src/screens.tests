@@ -25,8 +25,14 @@ test "each doubling tests the table on the new half alone" {
     (box_signal, limits) = (desk.hunt.box_signal, desk.selection.limits)
     was = model.expected(box_signal, signal[..50 * half], background[..1000 * half], limits)
     fresh = model.expected(box_signal, signal[50 * half..], background[1000 * half..], limits)
-    expect line_with(screen, "promised")
-      == "Your table promised {was.promise()}. On the fresh data alone, it gives {fresh.promise()}."
+    result = match model.passing(background[1000 * half..], limits) {
+      1 => "The fresh {fresh.promise()} rests on 1 practice collision."
+      support if support < 10 =>
+        "The fresh {fresh.promise()} rests on {support} practice collisions."
+      else => "On the fresh data alone, it gives {fresh.promise()}."
+    }
+
+    expect line_with(screen, "promised") == "Your table promised {was.promise()}. {result}"
   }
 }
 
@@ -140,23 +146,26 @@ fn expect_samples(screen: Str, app: App, columns: (Column, Column)) {
   expect line_with(screen, "Pass every row")
     == "Pass every row {first.passing(limits)} {second.passing(limits)}"
 
-  // On 24 rows, these are the lines that the two plots have.
+  // On 24 rows, these are the lines that the two plots have. An open box's warnings each take one.
+  warnings = screen.count("rests on")
   (top, middle, end) = match app.game.desk.stage {
     :sealed => (13, 16, 19)
-    :opened(_) => (14, 17, 20)
+    :opened(_) => (14 + warnings, 17 + warnings / 2, 20)
     :judged(_, _) => (13, 16, 20)
   }
 
-  // While the player decides, both plots are on the scale of the one with the tallest bar.
+  // While the player decides, both plots are on one scale, by which the tallest bar of either would
+  // fill the shorter plot.
   (first_peak, second_peak) = (first.peak(app), second.peak(app))
-  (first_top, second_top) = if app.game.desk.stage is :opened(_) {
-    (max(first_peak, second_peak), max(first_peak, second_peak))
+  (first_scale, second_scale) = if app.game.desk.stage is :opened(_) {
+    both = (max(first_peak, second_peak), min(middle - top, end - middle))
+    (both, both)
   } else {
-    (first_peak, second_peak)
+    ((first_peak, middle - top), (second_peak, end - middle))
   }
 
-  expect_plot(screen.lines()[top..middle], app, first, first_top)
-  expect_plot(screen.lines()[middle..end], app, second, second_top)
+  expect_plot(screen.lines()[top..middle], app, first, first_scale)
+  expect_plot(screen.lines()[middle..end], app, second, second_scale)
 }
 
 fn Column.bins(self, app: App) -> List<Int> {
@@ -188,10 +197,11 @@ fn bar_heights(lines: [Str]) -> List<Int> {
   )
 }
 
-fn expect_plot(lines: [Str], app: App, column: Column, peak: Int) {
+fn expect_plot(lines: [Str], app: App, column: Column, scale: (Int, Int)) {
+  (peak, rows) = scale
   expect lines[lines.size - 1].first_bytes(13).trim() == "max {column.label(column.tallest(app))}"
   expect bar_heights(lines) == column.bins(app)
-    .map(count => (column.weighed(count) * (8 * lines.size - 4)).ceil_div(max(peak, 8 * 5)))
+    .map(count => (column.weighed(count) * (8 * rows - 4)).ceil_div(max(peak, 8 * 5)))
 }
 
 // Checks the table, the plots and the summary, sealed, open and judged.
@@ -264,8 +274,9 @@ test "while the player decides, the larger amount never has the shorter bar, in 
   real = Column { title: "real", sample: opening.recorded }.bins(player.app)
   expected = Column { title: "backgr.", sample: desk.practice.background }.bins(player.app)
 
-  middle = 14 + (rows - 18) / 2
-  real_bars = bar_heights(screen.lines()[14..middle])
+  top = 14 + screen.count("rests on")
+  middle = top + (rows - 4 - top) / 2
+  real_bars = bar_heights(screen.lines()[top..middle])
   expected_bars = bar_heights(screen.lines()[middle..rows - 4])
   expect real_bars.max() != expected_bars.max()
   for a in 0..61 {
@@ -295,7 +306,8 @@ fn PlainPage.line(self, desk: Desk) -> Text {
   tested = if @signal.is_empty() {
     "untested"
   } else {
-    "{out_of(@signal, limits)} {out_of(@background, limits)} {@fair(desk).promise()}"
+    "{out_of(@signal, limits)} {out_of(@background, limits)} "
+      + "{@fair(desk).promise()}{mark(@background, limits)}"
   }
 
   reach = if desk.stage is :judged(_, _) {
@@ -304,7 +316,11 @@ fn PlainPage.line(self, desk: Desk) -> Text {
     ""
   }
 
-  "{told.promise()} {tested}{reach}"
+  "{told.promise()}{mark(practice.background, limits)} {tested}{reach}"
+}
+
+fn mark(background: [Collision], limits: [Limit]) -> Str {
+  if model.passing(background, limits) < 10 { "?" } else { "" }
 }
 
 fn out_of(sample: [Collision], limits: [Limit]) -> Text {

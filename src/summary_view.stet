@@ -5,8 +5,12 @@ import ./forecast { Forecast }
 import ./paint
 import ./sigma { Tenths }
 
-// An open box has one more line, for its fair test.
+// An open box has one more line for its fair test, and one for each warning.
 pub const height = 2
+
+pub fn warning_count(forecast: Forecast, tested: FairTest?) -> Int {
+  [forecast.is_thin(), tested?.forecast.is_thin() else false].count(is_thin => is_thin)
+}
 
 pub fn draw_forecast(edit frame: Frame, top: Int, forecast: Forecast) {
   frame.put(3, top, "Forecast for the box: ", paint.plain)
@@ -16,27 +20,42 @@ pub fn draw_forecast(edit frame: Frame, top: Int, forecast: Forecast) {
 }
 
 // `count` is the real collisions that have passed so far, with `uncounted` still to be tried.
-pub fn draw_opening(edit frame: Frame, top: Int, forecast: Forecast, count: Size, uncounted: Size) {
+pub fn draw_opening(
+  edit frame: Frame,
+  top: Int,
+  forecast: Forecast,
+  tested: FairTest?,
+  count: Size,
+  uncounted: Size,
+) {
   frame.put(3, top, "The box has ", paint.plain)
   frame.append("{count.with_commas()}", Style { ..paint.real, bold: true })
   frame.append(". Forecast: ", paint.plain)
   frame.append("{with_uncertainty(forecast)} background", paint.background)
   frame.append(" + ", paint.plain)
   frame.append("{forecast.signal.to_fixed(1)} signal", paint.signal)
+  draw_warning(edit frame, top + 2, "The forecast", forecast)
   if uncounted > 0 {
     frame.put(3, top + 1, "Counting, with {uncounted.with_commas()} to go…", paint.real)
   } else {
     draw_meter(edit frame, top + 1, forecast.apparent(count))
     frame.append("  if that background is right", paint.faint)
+    draw_fair_test(edit frame, top + if forecast.is_thin() { 3 } else { 2 }, tested, count)
   }
 }
 
-pub fn draw_fair_test(edit frame: Frame, row: Int, tested: FairTest?, count: Size) {
+fn draw_fair_test(edit frame: Frame, row: Int, tested: FairTest?, count: Size) {
   frame.put(3, row, "Fair forecast: ", paint.plain)
   fair = tested else return frame.append("untested", paint.warning)
   append_forecast(edit frame, fair.forecast)
   frame.append(". Fair σ: ", paint.plain)
   frame.append(sigma.label(fair.significance(count)), paint.strong)
+  draw_warning(edit frame, row + 1, "The fair forecast", fair.forecast)
+}
+
+fn draw_warning(edit frame: Frame, row: Int, subject: Str, forecast: Forecast) {
+  warning = forecast.warning() else return
+  frame.put(3, row, "{subject} {warning}.", paint.warning)
 }
 
 pub fn draw_hindsight(edit frame: Frame, top: Int, reach: Tenths, is_frozen_table: Bool) {

@@ -60,7 +60,7 @@ test "a load is one step, however many rows it changed" {
   expect has_table_a(player)
   expect shows_sigma(player.press("u"), "2.8σ")
   expect shows_sigma(player.press("u"), "5.4σ")
-  expect pages(edit player) == ["1 9.3σ untested"]
+  expect pages(edit player) == ["1 9.3σ? untested"]
 }
 
 test "loading the table that's already set isn't a step" {

@@ -137,22 +137,31 @@ fn draw(edit frame: Frame, app: App) {
 
   // The notebook takes the table's place, so that nothing from the box shows around it.
   if app.dialog == :notebook { return }
+
+  // A dialog could cover a warning and leave its forecast showing, so a summary that has a warning
+  // isn't drawn behind one.
+  is_covered = app.dialog is not none
   match desk.stage {
     :sealed => {
-      draw_samples(edit frame, app, sheet.of_practice(desk.practice))
-      summary_view.draw_forecast(edit frame, summary_top, desk.forecast())
+      told = desk.forecast()
+      draw_samples(edit frame, app, sheet.of_practice(desk.practice), plot_top: summary_end)
+      if not (is_covered and told.is_thin()) {
+        summary_view.draw_forecast(edit frame, summary_top, told)
+      }
     }
     :opened(opening) => {
       counted = opening.recorded[app.uncounted..]
-      draw_samples(edit frame, app, sheet.of_opening(counted, desk.practice))
-      passed = counts.survivors(counted, opening.frozen.limits)
-      summary_view.draw_opening(edit frame, summary_top, desk.forecast(), passed, app.uncounted)
-      if app.uncounted == 0 {
-        summary_view.draw_fair_test(edit frame, summary_end, desk.fair_test(opening.frozen), passed)
+      (told, tested) = (desk.forecast(), desk.fair_test(opening.frozen))
+      warnings = summary_view.warning_count(told, tested)
+      samples = sheet.of_opening(counted, desk.practice)
+      draw_samples(edit frame, app, samples, plot_top: summary_end + 1 + warnings)
+      if not (is_covered and warnings > 0) {
+        passed = counts.survivors(counted, opening.frozen.limits)
+        summary_view.draw_opening(edit frame, summary_top, told, tested, passed, app.uncounted)
       }
     }
     :judged(opening, verdict) => {
-      draw_samples(edit frame, app, sheet.of_truth(verdict.truth))
+      draw_samples(edit frame, app, sheet.of_truth(verdict.truth), plot_top: summary_end)
       reach = desk.hunt.reach(desk.selection)
       summary_view.draw_hindsight(edit frame, summary_top, reach, desk.selection == opening.frozen)
     }
@@ -194,10 +203,9 @@ fn saving_notice(place: Place) -> Text {
   }
 }
 
-fn draw_samples(edit frame: Frame, app: App, samples: Sheet) {
+fn draw_samples(edit frame: Frame, app: App, samples: Sheet, plot_top: Int) {
   limits = app.game.desk.selection
   table_view.draw(edit frame, table_top, samples, limits, app.measure, app.side)
-  plot_top = summary_end + if app.game.desk.stage is :opened(_) { 1 } else { 0 }
   plot_height = notice_row(frame, app) - plot_top
   plot_view.draw(edit frame, plot_top, plot_height, samples, limits, app.measure, app.side)
 }

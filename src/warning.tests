@@ -40,8 +40,11 @@ test "the warning stands beside the figures that a false claim would go by" {
 
 test "the forecast and the fair forecast each get their own warning" {
   var player = starting(26, table_d)
-  expect warnings(player.press("mo"))
-    == ["That promise rests on 4 practice collisions.", "That rests on 0 practice collisions."]
+  expect warnings(player.press("mo")) == [
+    "That promise rests on 4 practice collisions.",
+    "That rests on 0 practice collisions.",
+    "Your table promised 4.4σ. The fresh 9.3σ rests on 0 practice collisions.",
+  ]
 
   screen = player.press("y\r")
   expect warnings(screen) == [
@@ -56,14 +59,17 @@ test "the forecast and the fair forecast each get their own warning" {
 
 test "a forecast that rests on exactly ten has no warning, though its fair forecast does" {
   var player = starting(2, table_c)
-  expect warnings(player.press("mo")) == ["That rests on 3 practice collisions."]
+  expect warnings(player.press("mo")) == [
+    "That rests on 3 practice collisions.",
+    "Your table promised 5.1σ. The fresh 5.3σ rests on 3 practice collisions.",
+  ]
   expect warnings(player.press("y\r")) == ["The fair forecast rests on 3 practice collisions."]
 }
 
 test "m says what a thin figure for the fresh data rests on" {
   var player = starting(26, table_d)
   expect line_with(player.press("m"), "promised")
-    .ends_with("σ. The fresh 9.3σ rests on 0 practice collisions.")
+    == "Your table promised 4.4σ. The fresh 9.3σ rests on 0 practice collisions."
 }
 
 test "the notebook marks each thin promise at every stage, and says what the mark means" {
@@ -74,6 +80,14 @@ test "the notebook marks each thin promise at every stage, and says what the mar
   expect page.starts_with("1 6.0σ? ") and page.ends_with(" 0 of 1,000 9.3σ?{reach}")
   expect dialog_lines(player.press("b")).has(legend)
   expect dialog_lines(player.press("j")).has(legend)
+}
+
+test "a mark leaves the figures lined up" {
+  var player = starting(4, table_a)
+  lines = player.press("skxkxmb").lines().filter(line => line.contains(" of 50 "))
+  expect lines[0].contains("σ? ") and not lines[1].contains("?")
+  ends = lines.map(line => line.split_text("σ").list()[..2].map(part => part.char_count()))
+  expect ends[0] == ends[1]
 }
 
 test "the notebook doesn't mark a promise that rests on exactly ten" {
