@@ -1,0 +1,69 @@
+// The questions that come before something is lost for good.
+import ./player { Player, dialog_lines, screen_after, starting, table_a }
+
+const escape = "\x1b"
+const right = "\x1b[C"
+const down = "\x1b[B"
+const lost = "this hunt will be lost"
+
+test "until the verdict, q asks first, and y quits" {
+  var player = Player.new()
+  _ = player.press(each("", "?", "b", "o", "oy", "oy\r", "oy\r?", "oy\rb", "oy\rwn"))
+  question = player.press("q")
+  expect not player.session.has_quit() and question.contains(lost)
+  _ = player.press("y")
+  expect player.session.has_quit()
+}
+
+test "a slip of q costs nothing, in the question before opening or beside w" {
+  var player = starting(4, table_a)
+  opening = player.press("o")
+  question = player.press("q")
+  expect question.contains(lost) and player.press("q") == question
+  expect player.press(escape) == opening and player.app.game.desk.stage is :sealed
+
+  counted = player.press("y\r")
+  question_again = player.press("q")
+  expect question_again.contains(lost) and player.press("w") == question_again
+  expect player.press("n") == counted
+  expect dialog_lines(player.press("w")).has("Score 500") and not player.session.has_quit()
+  _ = player.press("q")
+  expect player.session.has_quit()
+}
+
+test "saying no to q keeps the notebook open at its page, with the steps to undo" (seed: u32) {
+  var player = starting(seed, [])
+  notebook = player.press("{right}sb{down}")
+  expect player.press("q{escape}") == notebook and notebook.contains("▸ 2")
+  expect dialog_lines(player.press("u"))[2..4] == ["1 empty", "▸ 2 empty"]
+
+  // This y is for q alone, and not for the question that q covers.
+  _ = player.press("boqy")
+  expect player.session.has_quit() and player.app.game.desk.stage is :sealed
+}
+
+test "the count waits while q asks" {
+  var player = Player.new()
+  _ = player.press("oyq")
+  for _ in 0..10 {
+    player.session.advance(1s)
+    _ = player.press("")
+  }
+
+  expect player.press("n") == screen_after("oy")
+  player.session.advance(1s)
+  expect player.press("") != screen_after("oy")
+}
+
+test "in a window that's too small, q quits at once even if it has asked, and y doesn't" {
+  var player = Player.new()
+  question = player.press("q")
+  player.session.resize((79, 24))
+  expect player.press("yn").contains("at least 80 by 24") and not player.session.has_quit()
+  player.session.resize((80, 24))
+  expect player.press("") == question
+
+  player.session.resize((79, 24))
+  _ = player.press("q")
+  expect player.session.has_quit()
+}
