@@ -67,3 +67,53 @@ test "in a window that's too small, q quits at once even if it has asked, and y 
   _ = player.press("q")
   expect player.session.has_quit()
 }
+
+// Every key that does something somewhere, and one that never does.
+const keys = "hlHLxjk\t sbdu\rmoycwfprn?z"
+
+type Choices = List<u8> where it.size <= 10
+
+// A player who has gone on from some stage of a hunt by these keys.
+fn wandering(choices: Choices) -> Player {
+  var player = Player.new()
+  _ = player.press(each("", "lmlsb", "oy", "moy\r", "oy\rw"))
+  for choice in choices {
+    at = choice % keys.size
+    _ = player.press(keys[at..at + 1])
+  }
+
+  player
+}
+
+test "wherever the player is, no one key ends a hunt that has no verdict" (choices: Choices) {
+  player = wandering(choices)
+  is_judged = player.app.game.desk.stage is :judged(_, _)
+  for event in player.session.active_events() {
+    var tried = copy player
+    tried.session.send_event(event)
+    _ = tried.frame()
+    expect tried.session.has_quit() == (is_judged and event == :key(:char('q'), :plain))
+    expect is_judged or tried.app.game.desk.hunt == player.app.game.desk.hunt
+  }
+}
+
+// Asks with `key`, tries every key that isn't an answer, and then says no.
+fn expect_harmless_question(edit player: Player, key: Str, says: Str) {
+  (before, screen) = (copy player.app, player.frame().runs())
+  question = player.press(key)
+  expect question.contains(says)
+  for other in keys.chars {
+    if other is not 'y' | 'n' { expect player.press("{other}") == question }
+  }
+
+  player.session.advance(1s)
+  expect player.press("{right}{down}{key}") == question
+  _ = player.press(each("n", escape))
+  expect player.app == before and player.frame().runs() == screen and not player.session.has_quit()
+}
+
+test "wherever the player is, saying no to q leaves everything as it was" (choices: Choices) {
+  var player = wandering(choices)
+  if player.app.game.desk.stage is :judged(_, _) { return }
+  expect_harmless_question(edit player, "q", lost)
+}

@@ -41,7 +41,7 @@ fn Worlds.wait(edit self, time: Duration) {
 fn Worlds.keys_short_of_opening(self) -> List<Event> {
   is_confirming = @full.app.dialog == :confirm_opening
   @full.session.active_events().filter(event => match event {
-    :key(:char('q'), :plain) | :key(:char('c' | 'z'), :ctrl) => false
+    :key(:char('c' | 'z'), :ctrl) => false
     :key(:char('y'), :plain) => not is_confirming
     else => true
   })
@@ -129,5 +129,15 @@ test "the notebook shows nothing from an open box, at any size" {
   _ = worlds.full.press(keys)
   _ = worlds.empty.press(keys)
   for key in ["j", "\r", "d", "k", "c", "w"] { worlds.press(key) }
+  worlds.wait(1s)
+}
+
+test "the question before quitting shows nothing of the box or the seed, at any stage or size" {
+  var worlds = Worlds.new()
+  size = each((80, 24), (120, 50))
+  keys = "LLm{each("", "o", "oy", "oy\r", "oy\rb", "oy\r?")}q"
+  worlds.full.session.resize(size)
+  worlds.empty.session.resize(size)
+  worlds.press(keys)
   worlds.wait(1s)
 }
