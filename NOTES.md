@@ -18,6 +18,7 @@
 12. When u takes back a step, my table and my pages are exactly as they were before it.
 13. A deleted page that u brings back has its own number and its whole test.
 14. Before the verdict, I'm warned of every thin forecast or promise on the screen that gives it, and of no other.
+15. Saying no to a question leaves my hunt exactly as it was.
 
 ## Other rules
 - Readings and limits are whole steps on a scale of 61. A reading that's right on a limit is kept, and a limit stops at its row's other end.
@@ -50,5 +51,6 @@
 - u works at the table and in the notebook, which stays open, and in no other dialog. What it says replaces any earlier message, and shows in both places until the next edit, s, d, m, opening or decision.
 - The seed decides the box, so it's only shown with the verdict. Each later hunt gets a random one.
 - A seed is a 32-bit number for the hunt, a dash, and a 64-bit number for the box. `--seed` also takes the first alone, and always gives it the same box.
-- A hunt has to be judged before the next starts. The total lasts for one sitting, nothing is saved, and q quits without asking.
-- In a window smaller than 80 by 24, the game waits and takes no key but q.
+- A hunt has to be judged before the next starts. The total lasts for one sitting, and nothing is saved.
+- Until the verdict, q asks first, at the table and in every dialog. y quits, Esc or n goes back to just where I was, and any other key does nothing. The question hides the table and any dialog, and the count waits for it. After the verdict q quits at once, and Ctrl-C always does.
+- In a window smaller than 80 by 24, the game waits and takes no key but q, which quits at once.

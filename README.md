@@ -28,7 +28,8 @@ It needs a UTF-8 terminal of at least 80 by 24.
 | o, then y | Freeze the table and open the box |
 | c or w | Claim a discovery, or withhold the claim |
 | f, p, r, n | After the verdict: your frozen table, the par table, the report, the next hunt |
-| ?, q | Help, quit |
+| ? | Help |
+| q | Quit. Until the verdict it asks first, since the hunt would be lost |
 
 Buying data, opening the box and deciding are final, so u goes back only as far as the latest of those, or the start of the hunt. There's no redo.
 
@@ -104,5 +105,5 @@ Indexes and arithmetic that aren't proved safe are checked at run time.
 | app, view, main | The interface's state, its keys and the terminal |
 | table_view, summary_view, plot_view, sheet, paint | The parts of the screen |
 | dialogs, briefing, notebook_view, report | What covers it |
-| seal.tests, screens.tests, keeping.tests, undoing.tests, warning.tests, balance.tests | The tests that span modules: two worlds, the screens against the model, the notebook's keys, u, the warnings, and the robots |
+| seal.tests, screens.tests, keeping.tests, undoing.tests, warning.tests, asking.tests, balance.tests | The tests that span modules: two worlds, the screens against the model, the notebook's keys, u, the warnings, the questions, and the robots |
 | player.tests, model.tests | Their helpers, and the plain model |

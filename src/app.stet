@@ -28,6 +28,8 @@ pub type App {
   // too.
   pub readonly undone: Text = "",
   pub dialog: Dialog? = none,
+  // Whether q is asking. That isn't a `Dialog`, since it has to give back any that was open.
+  pub is_quitting: Bool = false,
   // For suspense, an opened box is counted a little at a time. This many collisions are left.
   pub readonly uncounted: Size = 0,
 }

@@ -12,6 +12,7 @@ pub fn show(edit app: App) {
   claim follows(old app, app)
   claim every App.open_box(done) returned _ { follows(done, app) }
 
+  if app.is_quitting { return confirm_quitting(edit app) }
   current = app.dialog else return
   match current {
     :briefing => show_briefing(edit app)
@@ -22,13 +23,25 @@ pub fn show(edit app: App) {
 }
 
 fn dialog(title: Str, children: fn()) {
-  ui.dialog(title, title, width: :fixed(76), () => ui.column(padding: (1, 0), () => {
-    children()
-
-    // A dialog takes every key.
-    if ui.is_pressed(:char('q')) { ui.quit() }
-  }))
+  ui.dialog(title, title, width: :fixed(76), () => ui.column(padding: (1, 0), children))
 }
+
+// A dialog takes every key, so each one calls this, as the table does.
+pub fn quit_key(edit app: App) {
+  if not ui.is_pressed(:char('q')) { return }
+  if app.game.desk.stage is :judged(_, _) { ui.quit() } else { app.is_quitting = true }
+}
+
+fn confirm_quitting(edit app: App) {
+  dialog("Quit?", () => {
+    ui.label("If you quit now, this hunt will be lost, and so will your total.")
+    keys("y quit  Esc keep playing")
+    if ui.is_pressed(:char('y')) { ui.quit() }
+    if is_declined() { app.is_quitting = false }
+  })
+}
+
+fn is_declined() -> Bool { ui.is_pressed(:escape) or ui.is_pressed(:char('n')) }
 
 fn keys(hints: Str, notice: Str = "") {
   ui.label(notice, style: paint.warning)
@@ -41,6 +54,7 @@ fn show_briefing(edit app: App) {
   dialog("Before Opening the Box", () => {
     briefing.show(app.game.desk.hunt)
     keys("Enter go to the table  q quit")
+    quit_key(edit app)
     if ui.is_pressed(:enter) or ui.is_pressed(:escape) or ui.is_pressed(:char('?')) {
       app.dialog = none
     }
@@ -62,6 +76,7 @@ fn show_notebook(edit app: App) {
 
     keys(hints, notice: app.undone)
 
+    quit_key(edit app)
     if ui.is_pressed(:up) or ui.is_pressed(:char('k')) { app.turn_page(-1) }
     if ui.is_pressed(:down) or ui.is_pressed(:char('j')) { app.turn_page(1) }
     if ui.is_pressed(:enter) { app.load_page() }
@@ -85,8 +100,9 @@ fn confirm_opening(edit app: App) {
     ui.label("")
     show_fair_promise(app.game.desk.fair_test(app.game.desk.selection))
     keys("y open it  Esc keep tuning")
+    quit_key(edit app)
     if ui.is_pressed(:char('y')) { app.open_box() }
-    if ui.is_pressed(:escape) or ui.is_pressed(:char('n')) { app.dialog = none }
+    if is_declined() { app.dialog = none }
   })
 }
 
@@ -110,6 +126,7 @@ fn show_report(edit app: App) {
     :judged(opening, verdict) = app.game.desk.stage else panic("a report follows a decision")
     report.show(app.game.desk, opening, verdict)
     keys("Enter look inside the box  b notebook  n next hunt  q quit")
+    quit_key(edit app)
     if ui.is_pressed(:char('b')) { app.open_notebook() }
     if ui.is_pressed(:char('n')) { app.next_hunt() }
     if ui.is_pressed(:enter) or ui.is_pressed(:escape) { app.dialog = none }

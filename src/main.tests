@@ -10,18 +10,18 @@ with Env = FakeEnv.new(),
   Stdout, Console = FakeStdout.new(),
   Terminal = FakeTerminal.new()
 
-test "q quits, and the terminal is put back" {
+test "q and y quit, and the terminal is put back" {
   // If the q were lost, the program would rightly keep running.
   run_as_written()
   Stdin.after(1s, "\rl")
-  Stdin.after(2s, "q")
+  Stdin.after(2s, "qy")
   expect main() == 0 and Terminal.mode is :normal
   expect Stdout.out.contains("102 GeV")
 }
 
-test "Ctrl-C isn't a success" {
+test "Ctrl-C quits without asking, even while q asks, and isn't a success" {
   run_as_written()
-  Stdin.after(1s, "\x03")
+  Stdin.after(1s, "{each("", "q")}\x03")
   expect main() == 130
 }
 
@@ -60,7 +60,7 @@ test "a player who quits before the verdict is never told the seed" {
   run_as_written()
   Env.arguments = ["--seed", "987654-456789"]
   Stdin.after(1s, "\rmoy\r")
-  Stdin.after(2s, "q")
+  Stdin.after(2s, "qy")
   expect main() == 0 and Stdout.out.contains("claim a discovery") and Log.lines.is_empty()
   expect not Stdout.out.contains("987654") and not Stdout.out.contains("456789")
 }

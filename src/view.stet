@@ -33,23 +33,27 @@ pub fn show(edit app: App) {
   claim every App.open_box(done) returned _ { follows(done, app) }
   claim every App.decide(done, _) returned _ { follows(done, app) }
 
-  if is_typed('q') { ui.quit() }
   ui.with_size((columns, rows) => {
     if columns < paint.width or rows < paint.min_height {
+      if is_typed('q') { ui.quit() }
       return ui.text(
         "Make the window at least {paint.width} by {paint.min_height}, or press q to quit."
       )
     }
 
-    if is_typed('?') { app.dialog = :briefing }
-    if is_typed('b') { app.open_notebook() }
-    undo_key(edit app)
-    cursor_keys(edit app)
-    limit_keys(edit app)
-    match app.game.desk.stage {
-      :sealed => sealed_keys(edit app)
-      :opened(_) => opened_keys(edit app)
-      :judged(_, _) => judged_keys(edit app)
+    // A dialog only stops keys. While q asks, the count has to wait too.
+    if not app.is_quitting {
+      dialogs.quit_key(edit app)
+      if is_typed('?') { app.dialog = :briefing }
+      if is_typed('b') { app.open_notebook() }
+      undo_key(edit app)
+      cursor_keys(edit app)
+      limit_keys(edit app)
+      match app.game.desk.stage {
+        :sealed => sealed_keys(edit app)
+        :opened(_) => opened_keys(edit app)
+        :judged(_, _) => judged_keys(edit app)
+      }
     }
 
     ui.row(() => {
@@ -135,8 +139,9 @@ fn draw(edit frame: Frame, app: App) {
   desk = app.game.desk
   draw_header(edit frame, app)
 
-  // The notebook takes the table's place, so that nothing from the box shows around it.
-  if app.dialog == :notebook { return }
+  // The notebook and q's question take the table's place, so that nothing from the box shows around
+  // them.
+  if app.dialog == :notebook or app.is_quitting { return }
 
   // A dialog could cover a warning and leave its forecast showing, so a summary that has a warning
   // isn't drawn behind one.

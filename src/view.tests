@@ -259,9 +259,9 @@ test "the total adds up every hunt of a long sitting" {
   }
 }
 
-test "q quits from anywhere" {
+test "after the verdict, q quits at once from anywhere" {
   var player = Player.new()
-  _ = player.press("{each("", "?", "b", "o", "oy", "oy\r", "oy\rw", "oy\rw\r")}q")
+  _ = player.press("oy\rw{each("", "b", "\r", "\r?")}q")
   expect player.session.has_quit()
 }
 

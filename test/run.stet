@@ -43,6 +43,7 @@ fn main() {
     ("w", "The verdict on seed"),
     ("b", "promise   reach"),
     ("bn", "#2"),
+    ("q", "this hunt will be lost"),
   ]
 
   for (keys, text) in steps {
@@ -50,7 +51,7 @@ fn main() {
     wait_for(terminal, edit screen, text)
   }
 
-  terminal.add("q".bytes)
+  terminal.add("y".bytes)
 
   // Read to the end, since it can't end while the terminal's buffer is full.
   while tasks.limit_waits(10s, () => terminal.next()) is not none {}
