@@ -1,10 +1,11 @@
 // The questions that come before something is lost for good.
-import ./player { Player, dialog_lines, screen_after, starting, table_a }
+import ./player { Player, dialog_lines, pages, screen_after, starting, table_a, table_c }
 
 const escape = "\x1b"
 const right = "\x1b[C"
 const down = "\x1b[B"
 const lost = "this hunt will be lost"
+const unsaved = "won't be saved or get a fair test unless you first delete a page"
 
 test "until the verdict, q asks first, and y quits" {
   var player = Player.new()
@@ -66,6 +67,61 @@ test "in a window that's too small, q quits at once even if it has asked, and y 
   player.session.resize((79, 24))
   _ = player.press("q")
   expect player.session.has_quit()
+}
+
+// On seed 2, with a table on every page. The last of them is still set.
+fn with_full_notebook() -> Player {
+  var player = starting(2, [])
+  _ = player.press("{right}s".repeat(9))
+  player
+}
+
+fn set_table_c(edit player: Player) {
+  player.app.load(starting(2, table_c).app.game.desk.selection)
+}
+
+test "with a full notebook, m asks before it spends" {
+  var player = with_full_notebook()
+  set_table_c(edit player)
+  question = player.press("m")
+  expect question.contains("31 h of computing left") and question.contains("costs 1 hour of")
+  expect question.contains(unsaved) and player.press("m") == question
+  expect player.press(escape).contains("31 h of computing left")
+  expect player.press("u").contains("Took back loading a table.")
+
+  set_table_c(edit player)
+  screen = player.press("my")
+  expect screen.contains("30 h of computing left") and screen.contains("the table wasn't saved")
+  expect pages(edit player)[0].contains(" 969 of 1,000 ")
+  expect player.press("m").contains("costs 2 hours of")
+}
+
+test "m doesn't ask if the table is on a page of a full notebook" {
+  var player = with_full_notebook()
+  screen = player.press("m")
+  expect screen.contains("30 h of computing left") and screen.contains("already on page 9.")
+}
+
+test "m doesn't ask once a page is free, or when there's no time left" {
+  var player = with_full_notebook()
+  set_table_c(edit player)
+  _ = player.press("mnbdb")
+  for hours in [30, 28, 24, 16, 0] {
+    expect player.press("m").contains(" {hours} h of computing left")
+  }
+
+  expect pages(edit player)[0].ends_with(" 840 of 1,550 138 of 31,000 5.1σ")
+  screen = player.press("xm")
+  expect screen.contains("There's no computing time left.") and not screen.contains(unsaved)
+}
+
+test "q in m's question asks to quit, and its y buys nothing" {
+  var player = with_full_notebook()
+  question = player.press("lm")
+  expect question.contains(unsaved) and player.press("q").contains(lost)
+  expect player.press("n") == question
+  _ = player.press("qy")
+  expect player.session.has_quit() and player.app.game.desk.practice.hours_spent == 0
 }
 
 // Every key that does something somewhere, and one that never does.
