@@ -104,6 +104,13 @@ fn sealed_keys(edit app: App) {
     last is_typed('m') returned true and App.buy_practice never called
   }
 
+  // No hours are spent without asking, unless the table is on a page for the new data to test.
+  claim every App.buy_practice(done) returned _ {
+    desk = done.game.desk
+    desk.practice.hours_spent == old app.game.desk.practice.hours_spent
+      or desk.notebook.pages.any(page => page?.selection == desk.selection)
+  }
+
   if is_typed('s') { app.save_table() }
   if is_typed('m') { app.buy_practice() }
   if is_typed('o') { app.dialog = :confirm_opening }
