@@ -38,7 +38,8 @@
 - The opened box shows no labels, and takes no decision until it has been counted. Which collisions were signal is revealed with the verdict.
 - From the opening to the decision, the plot's two panels have one scale: a bar's height stands for the same number of the box's collisions in both. Each panel's "max" is its own tallest bar.
 - Each hunt starts with nine empty, numbered pages. A table is saved on the lowest free page, unless it's already on one, which then keeps its test, or none is free. The screen says which of these happened.
-- An m that buys data first saves the table in the same way, and still buys if the notebook is full. An m that buys nothing saves nothing.
+- An m that buys data first saves the table in the same way. An m that buys nothing saves nothing.
+- If m could buy, but the table is on no page and none is free, it asks first, and gives the price. y buys without saving the table, Esc or n changes nothing, q asks to quit, and any other key does nothing. In every other case m doesn't ask.
 - Deleting a page leaves the others their numbers, and a table that's saved again starts afresh. Editing the table never changes a page.
 - A page's test sample is all the practice data bought since it was saved, and until there is some the page is untested. Its fair forecast follows the usual forecast's rules, on that sample alone.
 - The notebook hides the table and the plot, and opens at page 1. It lists each page's promise on all the practice data, what passes of its test sample and its fair promise, and shows the picked page's limits. Enter and d do nothing on an empty page.

@@ -24,7 +24,7 @@ It needs a UTF-8 terminal of at least 80 by 24.
 | u | Take back your last move, x, load, s or d. Press it again to go further back |
 | s | Save the table in the notebook |
 | b | Open the notebook. There ↑ ↓ or k j pick a page, Enter loads it, d deletes it, u undoes, and b or Esc closes it |
-| m | Save the table, double the practice data, and test the table on the new half |
+| m | Save the table, double the practice data, and test the table on the new half. If the notebook has no room for the table, it asks first |
 | o, then y | Freeze the table and open the box |
 | c or w | Claim a discovery, or withhold the claim |
 | f, p, r, n | After the verdict: your frozen table, the par table, the report, the next hunt |

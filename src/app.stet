@@ -9,7 +9,7 @@ import ./seed { Seed }
 import ./selection { Limit, Selection, Side }
 import ./sigma { Tenths }
 
-pub type Dialog = briefing | notebook | confirm_opening | report
+pub type Dialog = briefing | notebook | confirm_buying | confirm_opening | report
 
 pub type App {
   pub readonly game: Game,
@@ -141,6 +141,12 @@ pub fn App.save_table(edit self) {
   place = @game.desk.notebook.place_for(@game.desk.selection)
   @game.act(:save)
   @announce("", saved: place)
+}
+
+// Whether a purchase would go through with no page for the table, so that it could never test it.
+pub fn App.would_buy_unsaved(self) -> Bool {
+  desk = @game.desk
+  desk.practice.price() is not none and desk.notebook.place_for(desk.selection) is :full
 }
 
 // The table hasn't been tuned on the new half of the data, so that half is a fair test of it.

@@ -132,7 +132,7 @@ type Choices = List<u8> where it.size <= 10
 // A player who has gone on from some stage of a hunt by these keys.
 fn wandering(choices: Choices) -> Player {
   var player = Player.new()
-  _ = player.press(each("", "lmlsb", "oy", "moy\r", "oy\rw"))
+  _ = player.press(each("", "lmlsb", "{"ls".repeat(9)}lm", "oy", "moy\r", "oy\rw"))
   for choice in choices {
     at = choice % keys.size
     _ = player.press(keys[at..at + 1])
@@ -172,4 +172,11 @@ test "wherever the player is, saying no to q leaves everything as it was" (choic
   var player = wandering(choices)
   if player.app.game.desk.stage is :judged(_, _) { return }
   expect_harmless_question(edit player, "q", lost)
+}
+
+test "saying no to m or o leaves everything as it was, with any message and the steps to undo" {
+  var player = with_full_notebook()
+  _ = player.press(each("l", "ls", "llu", "lmy", "mbdblslj\t"))
+  (key, says) = each(("m", unsaved), ("o", "Open the box?"))
+  expect_harmless_question(edit player, key, says)
 }

@@ -10,6 +10,7 @@ import ./sigma
 
 pub fn show(edit app: App) {
   claim follows(old app, app)
+  claim every App.buy_practice(done) returned _ { follows(done, app) }
   claim every App.open_box(done) returned _ { follows(done, app) }
 
   if app.is_quitting { return confirm_quitting(edit app) }
@@ -17,6 +18,7 @@ pub fn show(edit app: App) {
   match current {
     :briefing => show_briefing(edit app)
     :notebook => show_notebook(edit app)
+    :confirm_buying => confirm_buying(edit app)
     :confirm_opening => confirm_opening(edit app)
     :report => show_report(edit app)
   }
@@ -83,6 +85,33 @@ fn show_notebook(edit app: App) {
     if ui.is_pressed(:char('d')) { app.delete_page() }
     if ui.is_pressed(:char('u')) { app.undo() }
     if ui.is_pressed(:char('b')) or ui.is_pressed(:escape) { app.dialog = none }
+  })
+}
+
+fn confirm_buying(edit app: App) {
+  claim follows(old app, app)
+  claim every App.buy_practice(done) returned _ { follows(done, app) }
+  claim before App.buy_practice(_) {
+    last ui.is_pressed(:char('y')) returned true and App.buy_practice never called
+  }
+
+  hours = app.game.desk.practice.price() else panic("m only asks if it could buy")
+  dialog("Buy more data?", () => {
+    ui.label("More data costs {hours.with_noun("hour", "hours")} of computing.")
+    ui.label("")
+    ui.text(
+      "The notebook is full, and this table isn't in it. So the table\n"
+        + "won't be saved or get a fair test unless you first delete a page.",
+      style: paint.warning,
+    )
+    keys("y buy it anyway  Esc keep tuning")
+    quit_key(edit app)
+    if ui.is_pressed(:char('y')) {
+      app.buy_practice()
+      app.dialog = none
+    }
+
+    if is_declined() { app.dialog = none }
   })
 }
 

@@ -18,7 +18,7 @@ test "m says where the table went, beside its test of the fresh half" {
   (keys, said) = each(
     ("slm", "Saved on page 2."),
     ("sm", "This table is already on page 1."),
-    ("{"ls".repeat(9)}lm", "No page is free, so the table wasn't saved."),
+    ("{"ls".repeat(9)}lmy", "No page is free, so the table wasn't saved."),
   )
   screen = screen_after(keys)
   expect screen.contains(said) and screen.contains("On the fresh data alone, it gives")
@@ -180,11 +180,11 @@ test "a table that's deleted and saved again starts afresh" {
   expect second.starts_with("2 ") and second.ends_with("σ 165 of 300 50 of 6,000 4.0σ")
 }
 
-test "with a full notebook, m still buys data and tests all nine pages" (seed: u32) {
+test "with a full notebook, m and y still buy data and test all nine pages" (seed: u32) {
   var player = starting(seed, [])
   _ = player.press("\x1b[Cs".repeat(9))
   expect player.press("\x1b[Cs").contains("No page is free")
-  screen = player.press("m")
+  screen = player.press("my")
   expect screen.contains("the table wasn't saved") and screen.contains("30 h of computing left")
   expect pages(edit player).count(page => page.contains(" of 50 ") and page.contains(" of 1,000 "))
     == 9

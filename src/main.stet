@@ -26,7 +26,7 @@ claim never uses App.open_box except [dialogs.confirm_opening]
 claim never uses App.decide except [view.opened_keys]
 
 // Nor is computing time spent in any other way.
-claim never uses App.buy_practice except [view.sealed_keys]
+claim never uses App.buy_practice except [view.sealed_keys, dialogs.confirm_buying]
 
 // Nor is a page deleted, or a step taken back.
 claim never uses App.delete_page except [dialogs.show_notebook]

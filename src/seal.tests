@@ -61,9 +61,9 @@ test "no screen before the opening depends on the box" (choices: List<u8>, rows:
 
 test "no one key gives the box away, on the table or in a dialog" {
   var start = Worlds.new()
-  start.press(
-    each("", "LLL\tHHjL", "LLLm", "{"L".repeat(12)}j{"L".repeat(12)}", "?", "Lo", "LmLsb", "LLmo")
-  )
+  thin = "{"L".repeat(12)}j{"L".repeat(12)}"
+  full = "ls".repeat(9)
+  start.press(each("", "LLL\tHHjL", "LLLm", thin, "?", "Lo", "LmLsb", "LLmo", "{full}lm", "Loq"))
   for event in start.keys_short_of_opening() {
     var worlds = copy start
     worlds.send(event)

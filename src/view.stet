@@ -112,7 +112,10 @@ fn sealed_keys(edit app: App) {
   }
 
   if is_typed('s') { app.save_table() }
-  if is_typed('m') { app.buy_practice() }
+  if is_typed('m') {
+    if app.would_buy_unsaved() { app.dialog = :confirm_buying } else { app.buy_practice() }
+  }
+
   if is_typed('o') { app.dialog = :confirm_opening }
 }
 

@@ -107,6 +107,15 @@ test "with exactly ten in the fresh data, there's no warning or mark anywhere" {
   }
 }
 
+test "m's question never covers a warning and leaves its forecast showing" {
+  var player = starting(4, [])
+  _ = player.press("ls".repeat(9))
+  player.app.load(starting(4, table_a).app.game.desk.selection)
+  player.session.resize((80, each(24..40)))
+  expect player.press("m").contains("Buy more data?")
+  expect_warned(edit player)
+}
+
 test "the help never covers a warning and leaves its forecast showing, in a tall window" {
   var player = starting(4, table_a)
   player.session.resize((80, each(42..52)))

@@ -29,14 +29,19 @@ fn main() {
   var screen = tui.Pane.new(80, 24, 0)
   wait_for(terminal, edit screen, "may exist")
   steps = [
-    ("\r{"sl".repeat(9)}xmmmmm", "32,000"),
+    ("\r{"sl".repeat(9)}xmmmm", "16,000"),
+    ("LLm", "costs 16 hours"),
+    ("q", "this hunt will be lost"),
+    ("n", "costs 16 hours"),
+    ("y", "32,000"),
+    ("x", "100 GeV  220 GeV"),
     ("b", "31,000 of 31,000"),
     ("j".repeat(53), "116 GeV to"),
     ("b", "Pass every row"),
     ("{"lh".repeat(50)}LLLLL\tHHHHH", "170 GeV"),
     ("u".repeat(109), "Took back a move of Mass's lower limit."),
     ("bdu", "Brought back page 1."),
-    ("uu", "Nothing to undo."),
+    ("uuu", "Nothing to undo."),
     ("\ro", "Open the box?"),
     ("y", "claim a discovery"),
     ("", "Fair σ"),
