@@ -69,3 +69,24 @@ test "a seed that's out of range is refused" {
   Env.arguments = ["--seed", each("-1", "4294967296", "x")]
   expect main() == 2
 }
+
+test "a seed whose two numbers are equal is refused, before any screen" {
+  run_as_written()
+  Env.arguments = ["--seed", each("42-42", "042-42", "0-0", "4294967295-4294967295")]
+  Stdin.after(1s, "qy")
+  expect main() == 2 and Stdout.out.is_empty()
+  expect Log.lines.any(line => line.contains("numbers must differ"))
+}
+
+test "a seed that's only near to having equal numbers plays as it did" {
+  run_as_written()
+  (seed, shown) = each(
+    ("42-43", "kept 0 signal and 4,052 background"),
+    ("42", "kept 60 signal and 3,955 background"),
+    ("42-4294967338", "seed 42-4294967338 "),
+  )
+  Env.arguments = ["--seed", seed]
+  Stdin.after(1s, "\roy\rw")
+  Stdin.after(2s, "q")
+  expect main() == 0 and Stdout.out.contains(shown)
+}

@@ -13,3 +13,10 @@ test "anything else is refused, and isn't taken for another seed" {
   text = each("", "-", "-1", "1-", "1--2", "1-2-3", "1-x", "4294967296-1", "1-18446744073709551616")
   expect Seed.read(text) is none
 }
+
+test "a random seed never has the same number twice" {
+  Random.below.answer_next(42)
+  Random.bytes.answer_next(copy u64(42).le_bytes()[..])
+  seed = Seed.random()
+  expect seed.box != u64(seed.hunt)
+}
