@@ -51,7 +51,7 @@
 - Taking back a move or an x puts the cursor on the row and the end where it was for that key. Taking back any other step leaves the cursor alone, and u never changes which page is picked.
 - u works at the table and in the notebook, which stays open, and in no other dialog. What it says replaces any earlier message, and shows in both places until the next edit, s, d, m, opening or decision.
 - The seed decides the box, so it's only shown with the verdict. Each later hunt gets a random one.
-- A seed is a 32-bit number for the hunt, a dash, and a 64-bit number for the box. `--seed` also takes the first alone, and always gives it the same box.
+- A seed is a 32-bit number for the hunt, a dash, and a 64-bit number for the box. `--seed` also takes the first alone, and always gives it the same box. Two numbers must differ: `--seed` refuses equal ones, and a random seed never has them.
 - A hunt has to be judged before the next starts. The total lasts for one sitting, and nothing is saved.
 - Until the verdict, q asks first, at the table and in every dialog. y quits, Esc or n goes back to just where I was, and any other key does nothing. The question hides the table and any dialog, and the count waits for it. After the verdict q quits at once, and Ctrl-C always does.
 - In a window smaller than 80 by 24, the game waits and takes no key but q, which quits at once.

@@ -15,6 +15,8 @@ It needs a UTF-8 terminal of at least 80 by 24.
     tmp/main                   # a random hunt
     tmp/main --seed 3-14159    # a hunt whose seed a verdict showed
 
+A seed's two numbers must differ. One such as 42-42 is refused, since the particle's name would give the box away.
+
 | Key | What it does |
 |-|-|
 | ↑ ↓, or k j | Pick a row, and plot its measurement |
@@ -50,6 +52,7 @@ The proofs are about the game's state. What the screen shows of it is only teste
 - Opening reveals the list of collisions and no more. The seed, and which collisions are signal, are kept back until you decide. That the list is shuffled, so that its order doesn't give the signal away, is only tested.
 - Only y opens the box, in the dialog that asks. Only c claims and only w withholds, once the box has been counted.
 - No key takes back a purchase, the opening or the decision, or tries one out in secret. You can't move on to another hunt before the verdict.
+- No hunt is played from a seed whose two numbers are equal. That other seeds are accepted is only tested.
 - Each hunt after the first gets a fresh random seed of two separate numbers. The first number alone decides what the particle is like and makes the practice data, and the second alone decides whether it exists. If you give `--seed` just one number, the box follows from it, and a search could work it out from the screen.
 
 **The counts**

@@ -38,7 +38,7 @@ claim before Game.new(seed) { seed.box != u64(seed.hunt) }
 // Hunts for a rare particle. Tune limits on practice data, then open the box once.
 data Options {
   seed: Seed?,  // start with this hunt, and not a random one
-}
+} where not (seed?.has_equal_numbers() else false), "--seed's two numbers must differ"
 
 Options is cli.Cli { seed as "--seed SEED" }
 
