@@ -68,7 +68,7 @@ The proofs are about the game's state. What the screen shows of it is only teste
 - Every hunt has a table whose reach, as the game works it out, is at least 5σ. This is checked as each hunt is made, and the particle is made commoner until it holds.
 
 **Practice**
-- Computing time is spent only when you press m and can pay.
+- Computing time is spent only when you can pay, and press m, or y in the dialog that asks. An m never spends it by itself unless the table ends up on a page.
 - You have just the amount of practice data that you paid for, and none is lost or replaced.
 - The result that m gives for "the fresh data alone" comes from just the collisions that it added.
 
@@ -85,9 +85,14 @@ The proofs are about the game's state. What the screen shows of it is only teste
 - A purchase, the opening and the decision each leave nothing to undo. Undoing then changes nothing.
 - Only u undoes a step. That no other key puts back an earlier table or page by mistake is only tested.
 
+**The questions**
+- While q asks, no key or timer changes the hunt, the count, the dialog beneath, the picked page, the message or the steps to undo.
+- In the questions before buying and opening, no key but y changes any of the hunt. That the table's own keys are off while they're open is only tested.
+- Before the verdict, the game's own keys quit only by y in q's question, or from the screen for a window that's too small.
+
 ## What's only tested
-- The other keys, including which row they edit and where u works and puts the cursor.
-- The drawing and the messages. The counts, bars and forecasts at each stage, the notebook's list, and every line of the report, are compared with a plain model. Two worlds with different boxes and seeds get the same keys, and have to look alike, in color too. So do their notebooks once the boxes are open.
+- The other keys, including which row they edit, where u works and puts the cursor, that q asks everywhere, that m asks no more than it must, and that Esc and n say no.
+- The drawing and the messages. The counts, bars and forecasts at each stage, the notebook's list, and every line of the report, are compared with a plain model. Two worlds with different boxes and seeds get the same keys, and have to look alike, in color too. So do their notebooks and q's question once the boxes are open.
 - The warnings. In drawn hunts and window sizes, each screen before the verdict has to warn of just the thin figures that it gives.
 - The program's outer loop: that the first hunt's seed is random and isn't shown early, and that the game is kept from one key to the next.
 - The simulation: that the particle exists in half of all hunts, that the box and each purchase of practice data follow the true odds and aren't repeats, and that games with the particle start like those without it.

@@ -59,6 +59,11 @@ pub spec fn follows(was: App, now: App) -> Bool {
   }
 }
 
+// Whether nothing has changed but what covers the table.
+pub spec fn is_same_beneath(was: App, now: App) -> Bool {
+  identical(now, App { ..was, dialog: now.dialog, is_quitting: now.is_quitting })
+}
+
 pub fn App.new(take first: Game) -> App {
   claim identical(result, App { game: first, dialog: :briefing })
 

@@ -1,6 +1,6 @@
 // The dialogs that cover the table, and their keys.
 import extra/term_ui as ui
-import ./app { App, follows }
+import ./app { App, follows, is_same_beneath }
 import ./briefing
 import ./fair_test { FairTest }
 import ./notebook_view
@@ -30,11 +30,16 @@ fn dialog(title: Str, children: fn()) {
 
 // A dialog takes every key, so each one calls this, as the table does.
 pub fn quit_key(edit app: App) {
+  claim before ui.quit() { old app.game.desk.stage is :judged(_, _) }
+  claim is_same_beneath(old app, app) and app.dialog == old app.dialog
+
   if not ui.is_pressed(:char('q')) { return }
   if app.game.desk.stage is :judged(_, _) { ui.quit() } else { app.is_quitting = true }
 }
 
 fn confirm_quitting(edit app: App) {
+  claim before ui.quit() { last ui.is_pressed(:char('y')) returned true }
+
   dialog("Quit?", () => {
     ui.label("If you quit now, this hunt will be lost, and so will your total.")
     keys("y quit  Esc keep playing")
@@ -95,6 +100,8 @@ fn confirm_buying(edit app: App) {
     last ui.is_pressed(:char('y')) returned true and App.buy_practice never called
   }
 
+  claim if App.buy_practice never called { is_same_beneath(old app, app) }
+
   hours = app.game.desk.practice.price() else panic("m only asks if it could buy")
   dialog("Buy more data?", () => {
     ui.label("More data costs {hours.with_noun("hour", "hours")} of computing.")
@@ -119,6 +126,7 @@ fn confirm_opening(edit app: App) {
   claim follows(old app, app)
   claim every App.open_box(done) returned _ { follows(done, app) }
   claim before App.open_box(_) { last ui.is_pressed(:char('y')) returned true }
+  claim if App.open_box never called { is_same_beneath(old app, app) }
 
   dialog("Open the box?", () => {
     told = app.game.desk.forecast()

@@ -32,6 +32,9 @@ claim never uses App.buy_practice except [view.sealed_keys, dialogs.confirm_buyi
 claim never uses App.delete_page except [dialogs.show_notebook]
 claim never uses App.undo except [view.undo_key, dialogs.show_notebook]
 
+// Nor is a hunt thrown away.
+claim never uses ui.quit except [dialogs.quit_key, dialogs.confirm_quitting, view.show_too_small]
+
 // No hunt and its box are drawn from the same number, or the screen would give the box away.
 claim before Game.new(seed) { seed.box != u64(seed.hunt) }
 

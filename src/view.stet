@@ -1,7 +1,7 @@
 // What the screen shows, and what each key does.
 import extra/term_ui as ui
 import extra/tui { Frame }
-import ./app { App, follows }
+import ./app { App, follows, is_same_beneath }
 import ./counts
 import ./dialogs
 import ./notebook { Place }
@@ -33,13 +33,13 @@ pub fn show(edit app: App) {
   claim every App.open_box(done) returned _ { follows(done, app) }
   claim every App.decide(done, _) returned _ { follows(done, app) }
 
+  // While q asks, no key or timer changes anything but whether it's asking.
+  claim if old app.is_quitting {
+    is_same_beneath(old app, app) and app.dialog == old app.dialog
+  }
+
   ui.with_size((columns, rows) => {
-    if columns < paint.width or rows < paint.min_height {
-      if is_typed('q') { ui.quit() }
-      return ui.text(
-        "Make the window at least {paint.width} by {paint.min_height}, or press q to quit."
-      )
-    }
+    if columns < paint.width or rows < paint.min_height { return show_too_small() }
 
     // A dialog only stops keys. While q asks, the count has to wait too.
     if not app.is_quitting {
@@ -64,6 +64,11 @@ pub fn show(edit app: App) {
 
     dialogs.show(edit app)
   })
+}
+
+fn show_too_small() {
+  ui.text("Make the window at least {paint.width} by {paint.min_height}, or press q to quit.")
+  if is_typed('q') { ui.quit() }
 }
 
 fn is_typed(key: Char) -> Bool {
