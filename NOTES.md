@@ -1,7 +1,7 @@
 # Notes
 
 ## Open questions
-- Should u go back past a purchase, the opening or the decision? The ticket has it go back to the start of the hunt, but that would refund data that I'd seen, or seal the box again, against rules 4, 5 and 9. So u stops at the latest of those three. It could skip them and take back just the earlier tables and pages, but that wouldn't leave the hunt as it was, and it would throw away a page that m saved, with the test that I paid for.
+None.
 
 ## Rules that must always hold
 1. What's in the box is settled at the start, and nothing that I do changes it.
