@@ -127,12 +127,21 @@ test "q in m's question asks to quit, and its y buys nothing" {
 // Every key that does something somewhere, and one that never does.
 const keys = "hlHLxjk\t sbdu\rmoycwfprn?z"
 
+table Start | keys: Str {
+  fresh     | ""
+  notebook  | "lmlsb"
+  buying    | "lslslslslslslslslslm"
+  counting  | "oy"
+  deciding  | "moy\r"
+  judged    | "oy\rw"
+}
+
 type Choices = List<u8> where it.size <= 10
 
 // A player who has gone on from some stage of a hunt by these keys.
-fn wandering(choices: Choices) -> Player {
+fn wandering(start: Start, choices: Choices) -> Player {
   var player = Player.new()
-  _ = player.press(each("", "lmlsb", "{"ls".repeat(9)}lm", "oy", "moy\r", "oy\rw"))
+  _ = player.press(start.keys)
   for choice in choices {
     at = choice % keys.size
     _ = player.press(keys[at..at + 1])
@@ -141,8 +150,11 @@ fn wandering(choices: Choices) -> Player {
   player
 }
 
-test "wherever the player is, no one key ends a hunt that has no verdict" (choices: Choices) {
-  player = wandering(choices)
+test "wherever the player is, no one key ends a hunt that has no verdict" (
+  start: Start,
+  choices: Choices,
+) {
+  player = wandering(start, choices)
   is_judged = player.app.game.desk.stage is :judged(_, _)
   for event in player.session.active_events() {
     var tried = copy player
@@ -168,8 +180,11 @@ fn expect_harmless_question(edit player: Player, key: Str, says: Str) {
   expect player.app == before and player.frame().runs() == screen and not player.session.has_quit()
 }
 
-test "wherever the player is, saying no to q leaves everything as it was" (choices: Choices) {
-  var player = wandering(choices)
+test "wherever the player is, saying no to q leaves everything as it was" (
+  start: Start,
+  choices: Choices,
+) {
+  var player = wandering(start, choices)
   if player.app.game.desk.stage is :judged(_, _) { return }
   expect_harmless_question(edit player, "q", lost)
 }

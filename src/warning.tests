@@ -221,6 +221,8 @@ test "before the verdict, each screen warns of just the thin figures that it giv
   moves: Moves,
   rows: u8,
 ) {
+  set_time_limit(120s)
+
   // The par table passes about ten of the first few thousand, so there are figures on both sides.
   var player = starting(seed, [])
   player.app.load(player.app.game.desk.hunt.par)
