@@ -30,6 +30,7 @@ fn dialog(title: Str, children: fn()) {
 
 // A dialog takes every key, so each one calls this, as the table does.
 pub fn quit_key(edit app: App) {
+  claim follows(old app, app)
   claim before ui.quit() { old app.game.desk.stage is :judged(_, _) }
   claim is_same_beneath(old app, app) and app.dialog == old app.dialog
 
