@@ -1,5 +1,6 @@
+import extra/tui { Style }
 import ./game { Game }
-import ./player { Player, line_with, screen_after }
+import ./player { Player, line_with, screen_after, starting, table_a }
 import ./seed { Seed }
 
 const up = "\x1b[A"
@@ -275,4 +276,102 @@ test "no keys break the screen, at any stage or size" (choices: List<u8>, column
     player.session.send_event(events[choice % events.size])
     expect player.press("").contains("quit")
   }
+}
+
+test "m's message outlasts the cursor and the help, and d ends only its word on saving" {
+  tested = "Your table promised 9.3σ. The fresh 6.4σ rests on 3 practice collisions."
+  var player = starting(4, table_a)
+  for keys in ["m", down, "\t", "?\r"] {
+    screen = player.press(keys)
+    expect screen.contains(tested) and screen.contains("Saved on page 1.")
+  }
+
+  deleted = player.press("bdb")
+  expect deleted.contains(tested) and not deleted.contains("Saved on")
+  expect messages(player.press("u")) == ["Brought back page 1.", "s save b notebook u undo"]
+}
+
+test "the word that the table is frozen outlasts d, but not u or the decision" {
+  frozen = "The table is frozen."
+  var player = starting(4, table_a)
+  expect player.press("oy\r{right}").contains(frozen)
+  expect not player.press("b").contains(frozen)
+  expect player.press("db").contains(frozen)
+  undone = player.press("u")
+  expect undone.contains("Nothing to undo.") and not undone.contains(frozen)
+  cleared = player.press("x")
+  expect cleared.contains(frozen) and not cleared.contains("Nothing to undo.")
+  expect messages(player.press("w\r"))[1] == "u undo"
+}
+
+// On 24 rows, these are the two lines above the last, where a message can be.
+fn messages(screen: Str) -> List<Text> {
+  screen.lines()[21..23].map(line => line.words().list().join(" "))
+}
+
+test "the count goes on behind the notebook and the help" {
+  key = each("b", "?")
+  var player = starting(4, table_a)
+  _ = player.press("oy{key}")
+  for _ in 0..5000 / 40 {
+    player.session.advance(40ms)
+    _ = player.press("")
+  }
+
+  screen = player.press(key)
+  expect screen.contains("The box has 17.")
+  expect screen.contains("c claim a discovery  w withhold the claim")
+}
+
+test "Esc or a second ? closes the help, and gives back the very screen" {
+  var player = starting(4, table_a)
+  before = player.frame().runs()
+  expect player.press("?").contains("may exist")
+  _ = player.press(each(escape, "?"))
+  expect player.frame().runs() == before
+}
+
+test "Esc closes the report, and n does nothing in the help" {
+  var player = starting(4, table_a)
+  expect player.press("oy\rw").contains("The verdict on seed")
+  inside = player.press(escape)
+  expect inside.contains("These are the box's collisions.") and not inside.contains("The verdict")
+  help = player.press("?")
+  before = copy player.app
+  expect player.press("n") == help and player.app == before
+}
+
+test "in a large window, the table's screen is centered and 34 lines tall" {
+  var player = starting(4, table_a)
+  player.session.resize((120, 50))
+  lines = player.press("").lines().map(line => Text(line))
+  expect lines[0].starts_with("{" ".repeat(21)}BEFORE OPENING THE BOX")
+  expect lines[33].trim().ends_with("q quit") and lines[34..].all(line => line.is_blank())
+}
+
+test "in a large window, the forecast shows above the help unless it has a warning" {
+  var clear = starting(4, []), thin = starting(4, table_a)
+  clear.session.resize((120, 50))
+  thin.session.resize((120, 50))
+  shown = clear.press("?").lines()[10..12].map(line => Text(line.trim()))
+  expect shown[0] == "Forecast for the box: 47.0 signal over 4000.0 ± 4.0 background"
+  expect shown[1].starts_with("0.7σ ")
+
+  before = thin.press("")
+  expect before.lines()[10].contains("Forecast") and before.lines()[11].contains("rests on 1")
+  expect thin.press("?").lines()[10..12].all(line => line.is_blank())
+  expect thin.press("?") == before
+}
+
+test "the meter's figure is green from 5σ, yellow from 3σ, and otherwise has no color" {
+  (keys, figure, style) = each(
+    ("", "9.3σ", Style { color: :green, bold: true }),
+    ("oy\rw\r", "5.0σ", Style { color: :green, bold: true }),
+    ("kxmm", "4.9σ", Style { color: :yellow, bold: true }),
+    ("kxkx", "2.8σ", Style { bold: true }),
+  )
+  var player = starting(4, table_a)
+  _ = player.press(keys)
+  meter = player.frame().runs()[11]
+  expect meter.filter(run => run.text.trim() == figure).map(run => run.style) == [style]
 }

@@ -97,6 +97,12 @@ test "the notebook doesn't mark a promise that rests on exactly ten" {
   expect page.starts_with("1 5.1σ ") and page.ends_with(" 3 of 1,000 5.3σ?")
 }
 
+test "the notebook marks a promise that rests on eight, though its page is untested" {
+  var player = starting(4, table_a)
+  expect line_with(player.press("jjxs"), "Pass every row") == "Pass every row 35 8"
+  expect pages(edit player) == ["1 5.1σ? untested"]
+}
+
 test "with exactly ten in the fresh data, there's no warning or mark anywhere" {
   var player = starting(7, table_b)
   expect line_with(player.press("m"), "Pass every row").ends_with(" 17")
