@@ -1,13 +1,13 @@
 // The state of the interface, and what the player can do to it.
 import ./collision { Measure, measure_count }
-import ./forecast { Forecast }
+import ./forecast
 import ./game { Desk, Game }
-import ./history { Change, Edit }
-import ./notebook { Place, Slot, page_count }
+import ./history { Edit }
+import ./message { Message }
+import ./notebook { Slot, page_count }
 import ./scoring { Decision }
 import ./seed { Seed }
 import ./selection { Limit, Selection, Side }
-import ./sigma { Tenths }
 
 pub type Dialog = briefing | notebook | confirm_buying | confirm_opening | report
 
@@ -20,13 +20,7 @@ pub type App {
   pub readonly side: Side = :lower,
   // The page that's picked while the notebook is open.
   pub readonly page: Slot = 0,
-  // What came of the last thing that the player did, until they next edit the table.
-  pub readonly notice: Text = "",
-  // Where the table went, if that last thing was to save it or to buy data.
-  pub readonly saved: Place? = none,
-  // What was taken back, if that last thing was an undo. Unlike a notice, the notebook shows it
-  // too.
-  pub readonly undone: Text = "",
+  pub readonly message: Message = :blank,
   pub dialog: Dialog? = none,
   // Whether q is asking. That isn't a `Dialog`, since it has to give back any that was open.
   pub is_quitting: Bool = false,
@@ -123,14 +117,7 @@ fn App.set_table(edit self, selection: Selection, how: Edit) {
   claim before Game.act(_, action) { action == :set(selection, how) }
 
   @game.act(:set(selection, how))
-  @announce(if @game.desk.stage is :opened(_) { "The table is frozen." } else { "" })
-}
-
-// Replaces all that was said about the last thing that the player did.
-fn App.announce(edit self, take notice: Text, saved: Place? = none, take undone: Text = "") {
-  @notice = notice
-  @saved = saved
-  @undone = undone
+  @message = if @game.desk.stage is :opened(_) { :frozen } else { :blank }
 }
 
 pub fn App.save_table(edit self) {
@@ -138,14 +125,14 @@ pub fn App.save_table(edit self) {
 
   // The table is saved, and the player is told where it went.
   spec was = old @game.desk
-  claim @saved == was.notebook.place_for(was.selection)
+  claim @message == :saved(was.notebook.place_for(was.selection))
   claim if was.stage is :sealed {
     notebook.is_saving(was.notebook, @game.desk.notebook, was.selection, was.practice)
   }
 
   place = @game.desk.notebook.place_for(@game.desk.selection)
   @game.act(:save)
-  @announce("", saved: place)
+  @message = :saved(place)
 }
 
 // Whether a purchase would go through with no page for the table, so that it could never test it.
@@ -165,22 +152,23 @@ pub fn App.buy_practice(edit self) {
     @game.desk.practice.hours_spent == was.practice.hours_spent + hours
   }
 
-  // The notice sets the old forecast beside one from just the collisions that were added.
+  // The message sets the old forecast beside one from just the collisions that were added, and says
+  // where the table went.
   claim if was.stage is :sealed and was.practice.price() is not none {
     added_signal = @game.desk.practice.signal[was.practice.signal.size..]
     added_background = @game.desk.practice.background[was.practice.background.size..]
     tested = forecast.of(was.hunt, added_signal, added_background, was.selection)
-    @notice == test_result(was.forecast().promise(), tested)
+    place = was.notebook.place_for(was.selection)
+    identical(@message, Message.bought(was.forecast().promise(), tested, place))
   }
 
   // The table is saved first, as it would be by `save_table`.
   claim if was.stage is :sealed and was.practice.price() is not none {
-    @saved == was.notebook.place_for(was.selection)
-      and notebook.is_saving(was.notebook, @game.desk.notebook, was.selection, was.practice)
+    notebook.is_saving(was.notebook, @game.desk.notebook, was.selection, was.practice)
   }
 
   if @game.desk.practice.price() is none {
-    @announce("There's no computing time left.")
+    @message = :out_of_time
     return
   }
 
@@ -196,15 +184,7 @@ pub fn App.buy_practice(edit self) {
     desk.practice.background[background..],
     desk.selection,
   )
-  @announce(test_result(promised, fresh), saved: place)
-}
-
-fn test_result(promised: Tenths, fresh: Forecast) -> Text {
-  figure = sigma.label(fresh.promise())
-  "Your table promised {sigma.label(promised)}. " + match fresh.warning() {
-    some(warning) => "The fresh {figure} {warning}."
-    none => "On the fresh data alone, it gives {figure}."
-  }
+  @message = :bought(promised, fresh, place)
 }
 
 pub fn App.open_box(edit self) {
@@ -215,7 +195,7 @@ pub fn App.open_box(edit self) {
   :opened(opening) = @game.desk.stage else panic("a sealed box always opens")
   @uncounted = opening.recorded.size
   @dialog = none
-  @announce("")
+  @message = :blank
 }
 
 pub fn App.count_more(edit self, collisions: Size) { @uncounted -= min(@uncounted, collisions) }
@@ -228,7 +208,7 @@ pub fn App.decide(edit self, decision: Decision) {
 
   @game.act(:decide(decision))
   @dialog = :report
-  @announce("")
+  @message = :blank
 }
 
 // Fills in the whole table.
@@ -268,10 +248,7 @@ pub fn App.delete_page(edit self) {
   }
 
   @game.act(:delete(@page))
-
-  // What was said about saving or undoing may no longer be true.
-  @saved = none
-  @undone = ""
+  @message = @message.after_deleting()
 }
 
 pub fn App.undo(edit self) {
@@ -287,10 +264,14 @@ pub fn App.undo(edit self) {
       history: earlier.value,
     })
   } else {
-    identical(@game, old @game) and @undone == "Nothing to undo."
+    identical(@game, old @game) and @message.wording().in_notebook == "Nothing to undo."
   }
 
-  :latest(step, _) = @game.desk.history else return @announce("", undone: "Nothing to undo.")
+  :latest(step, _) = @game.desk.history else {
+    @message = :nothing_to_undo
+    return
+  }
+
   change = step.change
   @game.act(:undo)
   if change is :edited(:move(measure, side) | :clear(measure, side)) {
@@ -298,15 +279,5 @@ pub fn App.undo(edit self) {
     @side = side
   }
 
-  @announce("", undone: undo_notice(change))
-}
-
-fn undo_notice(change: Change) -> Text {
-  match change {
-    :edited(:move(measure, side)) => "Took back a move of {measure.title}'s {side.name} limit."
-    :edited(:clear(measure, _)) => "Took back clearing {measure.title}."
-    :edited(:load) => "Took back loading a table."
-    :saved(slot) => "Took back a save, so page {slot + 1} is empty."
-    :deleted(slot) => "Brought back page {slot + 1}."
-  }
+  @message = :undone(change)
 }

@@ -82,7 +82,7 @@ fn show_notebook(edit app: App) {
       :judged(_, _) => "↑↓ page  Enter load  u undo  b close  q quit"
     }
 
-    keys(hints, notice: app.undone)
+    keys(hints, notice: app.message.wording().in_notebook)
 
     quit_key(edit app)
     if ui.is_pressed(:up) or ui.is_pressed(:char('k')) { app.turn_page(-1) }

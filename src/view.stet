@@ -4,7 +4,6 @@ import extra/tui { Frame }
 import ./app { App, follows, is_same_beneath }
 import ./counts
 import ./dialogs
-import ./notebook { Place }
 import ./paint
 import ./plot_view
 import ./practice
@@ -190,43 +189,35 @@ fn draw(edit frame: Frame, app: App) {
   draw_footer(edit frame, app)
 }
 
-// While the box is sealed, the notebook's keys have a row between the notice and the other keys.
-fn notice_row(frame: Frame, app: App) -> Int {
+// While the box is sealed, the notebook's keys have a row between the message and the other keys.
+fn message_row(frame: Frame, app: App) -> Int {
   last_row(frame) - if app.game.desk.stage is :sealed { 2 } else { 1 }
 }
 
 fn last_row(frame: Frame) -> Int { min(frame.rows, paint.max_height) - 1 }
 
 fn draw_footer(edit frame: Frame, app: App) {
-  notice = app.notice + app.undone
+  said = app.message.wording()
   if app.game.desk.stage is :judged(_, _) {
-    // The last row is full, so u's hint goes before the notice.
-    frame.put_row(1, notice_row(frame, app), paint.key_runs("u undo"))
-    frame.append("  {notice}", paint.warning)
+    // The last row is full, so u's hint goes before the message.
+    frame.put_row(1, message_row(frame, app), paint.key_runs("u undo"))
+    frame.append("  {said.below_plot}", paint.warning)
   } else {
-    frame.put(1, notice_row(frame, app), notice, paint.warning)
+    frame.put(1, message_row(frame, app), said.below_plot, paint.warning)
   }
 
   if app.game.desk.stage is :sealed {
     frame.put_row(1, last_row(frame) - 1, paint.key_runs("s save  b notebook  u undo"))
-    if app.saved is some(place) { frame.append("  {saving_notice(place)}", paint.warning) }
+    if said.beside_save_key != "" { frame.append("  {said.beside_save_key}", paint.warning) }
   }
 
   frame.put_row(1, last_row(frame), paint.key_runs(key_hints(app)))
 }
 
-fn saving_notice(place: Place) -> Text {
-  match place {
-    :free(slot) => "Saved on page {slot + 1}."
-    :already_on(slot) => "This table is already on page {slot + 1}."
-    :full => "No page is free, so the table wasn't saved."
-  }
-}
-
 fn draw_samples(edit frame: Frame, app: App, samples: Sheet, plot_top: Int) {
   limits = app.game.desk.selection
   table_view.draw(edit frame, table_top, samples, limits, app.measure, app.side)
-  plot_height = notice_row(frame, app) - plot_top
+  plot_height = message_row(frame, app) - plot_top
   plot_view.draw(edit frame, plot_top, plot_height, samples, limits, app.measure, app.side)
 }
 
