@@ -54,6 +54,7 @@ pub fn Forecast.promise(self) -> Tenths { sigma.of(@signal + @background, @backg
 pub fn Forecast.apparent(self, count: Size) -> Tenths { sigma.of(F64(count), @background) }
 
 const thin_support = 10
+pub const thin_in_words = "rests on fewer than ten practice collisions"
 
 // Until the verdict, any screen that gives a thin forecast or its promise has to warn of it.
 pub fn Forecast.is_thin(self) -> Bool { @support < thin_support }

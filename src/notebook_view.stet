@@ -35,7 +35,7 @@ pub fn show(desk: Desk, picked: Slot) {
     ui.label(columns([number] + cells), style: style)
   }
 
-  legend = "{mark} marks a promise that rests on fewer than ten practice collisions."
+  legend = "{mark} marks a promise that {forecast.thin_in_words}."
   ui.label(if has_mark { legend } else { "" }, style: paint.warning)
 
   // An empty page leaves these lines blank, so that the list doesn't move.

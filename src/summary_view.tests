@@ -1,6 +1,6 @@
 fn meter(tenths: Tenths) -> Text {
   var frame = Frame.new((80, 1))
-  draw_meter(edit frame, 0, tenths)
+  frame.put_row(0, 0, meter_runs(tenths))
   frame.text().trim()
 }
 

@@ -21,7 +21,6 @@ const counted_per_beat = 50
 // The header has the first row, and the parts of the screen follow it in this order.
 const table_top = 1
 const summary_top = table_top + table_view.height
-const summary_end = summary_top + summary_view.height
 
 // This runs again after every key or timer, so the state only changes inside a handler.
 pub fn show(edit app: App) {
@@ -150,43 +149,40 @@ fn judged_keys(edit app: App) {
 }
 
 fn draw(edit frame: Frame, app: App) {
-  desk = app.game.desk
   draw_header(edit frame, app)
 
   // The notebook and q's question take the table's place, so that nothing from the box shows around
   // them.
   if app.dialog == :notebook or app.is_quitting { return }
 
-  // A dialog could cover a warning and leave its forecast showing, so a summary that has a warning
-  // isn't drawn behind one.
-  is_covered = app.dialog is not none
+  limits = app.game.desk.selection
+  (samples, summary) = contents(app)
+  plot_top = summary_top + summary.size
+  plot_height = message_row(frame, app) - plot_top
+  table_view.draw(edit frame, table_top, samples, limits, app.measure, app.side)
+  summary_view.draw(edit frame, summary_top, summary, is_behind_dialog: app.dialog is not none)
+  plot_view.draw(edit frame, plot_top, plot_height, samples, limits, app.measure, app.side)
+  draw_footer(edit frame, app)
+}
+
+// The samples for the table and the plot at this stage, and the summary that goes between them.
+fn contents(app: App) -> (Sheet, List<summary_view.Line>) {
+  desk = app.game.desk
   match desk.stage {
-    :sealed => {
-      told = desk.forecast()
-      draw_samples(edit frame, app, sheet.of_practice(desk.practice), plot_top: summary_end)
-      if not (is_covered and told.is_thin()) {
-        summary_view.draw_forecast(edit frame, summary_top, told)
-      }
-    }
+    :sealed => (sheet.of_practice(desk.practice), summary_view.of_forecast(desk.forecast()))
     :opened(opening) => {
       counted = opening.recorded[app.uncounted..]
-      (told, tested) = (desk.forecast(), desk.fair_test(opening.frozen))
-      warnings = summary_view.warning_count(told, tested)
-      samples = sheet.of_opening(counted, desk.practice)
-      draw_samples(edit frame, app, samples, plot_top: summary_end + 1 + warnings)
-      if not (is_covered and warnings > 0) {
-        passed = counts.survivors(counted, opening.frozen.limits)
-        summary_view.draw_opening(edit frame, summary_top, told, tested, passed, app.uncounted)
-      }
+      passed = counts.survivors(counted, opening.frozen.limits)
+      tested = desk.fair_test(opening.frozen)
+      summary = summary_view.of_opening(desk.forecast(), tested, passed, app.uncounted)
+      (sheet.of_opening(counted, desk.practice), summary)
     }
     :judged(opening, verdict) => {
-      draw_samples(edit frame, app, sheet.of_truth(verdict.truth), plot_top: summary_end)
       reach = desk.hunt.reach(desk.selection)
-      summary_view.draw_hindsight(edit frame, summary_top, reach, desk.selection == opening.frozen)
+      summary = summary_view.of_hindsight(reach, desk.selection == opening.frozen)
+      (sheet.of_truth(verdict.truth), summary)
     }
   }
-
-  draw_footer(edit frame, app)
 }
 
 // While the box is sealed, the notebook's keys have a row between the message and the other keys.
@@ -212,13 +208,6 @@ fn draw_footer(edit frame: Frame, app: App) {
   }
 
   frame.put_row(1, last_row(frame), paint.key_runs(key_hints(app)))
-}
-
-fn draw_samples(edit frame: Frame, app: App, samples: Sheet, plot_top: Int) {
-  limits = app.game.desk.selection
-  table_view.draw(edit frame, table_top, samples, limits, app.measure, app.side)
-  plot_height = message_row(frame, app) - plot_top
-  plot_view.draw(edit frame, plot_top, plot_height, samples, limits, app.measure, app.side)
 }
 
 fn draw_header(edit frame: Frame, app: App) {
