@@ -1,9 +1,9 @@
 // The questions that come before something is lost for good.
-import ./player { Player, dialog_lines, pages, screen_after, starting, table_a, table_c }
+import ./player {
+  Player, dialog_lines, down, escape, fill_notebook, pages, right, screen_after, starting, table_a,
+  table_c, with_full_notebook,
+}
 
-const escape = "\x1b"
-const right = "\x1b[C"
-const down = "\x1b[B"
 const lost = "this hunt will be lost"
 const unsaved = "won't be saved or get a fair test unless you first delete a page"
 
@@ -33,7 +33,7 @@ test "a slip of q costs nothing, in the question before opening or beside w" {
 }
 
 test "saying no to q keeps the notebook open at its page, with the steps to undo" (seed: u32) {
-  var player = starting(seed, [])
+  var player = starting(seed)
   notebook = player.press("{right}sb{down}")
   expect player.press("q{escape}") == notebook and notebook.contains("▸ 2")
   expect dialog_lines(player.press("u"))[2..4] == ["1 empty", "▸ 2 empty"]
@@ -69,27 +69,16 @@ test "in a window that's too small, q quits at once even if it has asked, and y 
   expect player.session.has_quit()
 }
 
-// On seed 2, with a table on every page. The last of them is still set.
-fn with_full_notebook() -> Player {
-  var player = starting(2, [])
-  _ = player.press("{right}s".repeat(9))
-  player
-}
-
-fn set_table_c(edit player: Player) {
-  player.app.load(starting(2, table_c).app.game.desk.selection)
-}
-
 test "with a full notebook, m asks before it spends" {
-  var player = with_full_notebook()
-  set_table_c(edit player)
+  var player = with_full_notebook(2)
+  player.app.load(table_c)
   question = player.press("m")
   expect question.contains("31 h of computing left") and question.contains("costs 1 hour of")
   expect question.contains(unsaved) and player.press("m") == question
   expect player.press(escape).contains("31 h of computing left")
   expect player.press("u").contains("Took back loading a table.")
 
-  set_table_c(edit player)
+  player.app.load(table_c)
   screen = player.press("my")
   expect screen.contains("30 h of computing left") and screen.contains("the table wasn't saved")
   expect pages(edit player)[0].contains(" 969 of 1,000 ")
@@ -97,14 +86,14 @@ test "with a full notebook, m asks before it spends" {
 }
 
 test "m doesn't ask if the table is on a page of a full notebook" {
-  var player = with_full_notebook()
+  var player = with_full_notebook(2)
   screen = player.press("m")
   expect screen.contains("30 h of computing left") and screen.contains("already on page 9.")
 }
 
 test "m doesn't ask once a page is free, or when there's no time left" {
-  var player = with_full_notebook()
-  set_table_c(edit player)
+  var player = with_full_notebook(2)
+  player.app.load(table_c)
   _ = player.press("mnbdb")
   for hours in [30, 28, 24, 16, 0] {
     expect player.press("m").contains(" {hours} h of computing left")
@@ -116,7 +105,7 @@ test "m doesn't ask once a page is free, or when there's no time left" {
 }
 
 test "q in m's question asks to quit, and its y buys nothing" {
-  var player = with_full_notebook()
+  var player = with_full_notebook(2)
   question = player.press("lm")
   expect question.contains(unsaved) and player.press("q").contains(lost)
   expect player.press("n") == question
@@ -130,7 +119,7 @@ const keys = "hlHLxjk\t sbdu\rmoycwfprn?z"
 table Start | keys: Str {
   fresh     | ""
   notebook  | "lmlsb"
-  buying    | "lslslslslslslslslslm"
+  buying    | "{fill_notebook}lm"
   counting  | "oy"
   deciding  | "moy\r"
   judged    | "oy\rw"
@@ -190,7 +179,7 @@ test "wherever the player is, saying no to q leaves everything as it was" (
 }
 
 test "saying no to m or o leaves everything as it was, with any message and the steps to undo" {
-  var player = with_full_notebook()
+  var player = with_full_notebook(2)
   _ = player.press(each("l", "ls", "llu", "lmy", "mbdblslj\t"))
   (key, says) = each(("m", unsaved), ("o", "Open the box?"))
   expect_harmless_question(edit player, key, says)

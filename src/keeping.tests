@@ -1,10 +1,9 @@
 // Plays with the notebook, through the keys.
 import ./player {
-  Player, dialog_lines, line_with, pages, screen_after, starting, table_a, table_c, with_two_pages,
+  Player, dialog_lines, down, escape, fill_notebook, line_with, pages, right, screen_after,
+  starting, table_a, table_c, table_of, up, with_full_notebook, with_two_pages,
 }
 import ./selection { Limit }
-
-const escape = "\x1b"
 
 test "s says where the table went, until the next edit" {
   var player = Player.new()
@@ -18,7 +17,7 @@ test "m says where the table went, beside its test of the fresh half" {
   (keys, said) = each(
     ("slm", "Saved on page 2."),
     ("sm", "This table is already on page 1."),
-    ("{"ls".repeat(9)}lmy", "No page is free, so the table wasn't saved."),
+    ("{fill_notebook}lmy", "No page is free, so the table wasn't saved."),
   )
   screen = screen_after(keys)
   expect screen.contains(said) and screen.contains("On the fresh data alone, it gives")
@@ -59,7 +58,8 @@ test "a fair promise that rests on little says so" {
 }
 
 // Mass 100 to 100 GeV and Energy 300 to 300 GeV.
-const keeps_nothing = [Limit { measure: :mass, high: 0 }, Limit { measure: :energy, low: 60 }]
+const keeps_nothing =
+  table_of([Limit { measure: :mass, high: 0 }, Limit { measure: :energy, low: 60 }])
 
 test "the counted box adds the fair forecast and the fair σ to the usual figures" {
   (start, keys, count, usual, fair) = each(
@@ -97,7 +97,7 @@ test "b opens the notebook at page 1, and b or Esc closes it" {
 }
 
 test "picking a page shows its limits, and leaves the table's cursor alone" {
-  (up, down) = each(("k", "j"), ("\x1b[A", "\x1b[B"))
+  (back, on) = each(("k", "j"), (up, down))
   var player = with_two_pages()
   table_screen = player.press("")
   expect dialog_lines(player.press("b"))[11..17] == [
@@ -108,9 +108,9 @@ test "picking a page shows its limits, and leaves the table's cursor alone" {
     "Tracks 42 to 62",
     "Flight path 170 µm to 400 µm",
   ]
-  expect line_with(player.press(down), "Flight path").contains("0 µm to 600 µm")
+  expect line_with(player.press(on), "Flight path").contains("0 µm to 600 µm")
 
-  last_page = player.press("{up}{up}")
+  last_page = player.press("{back}{back}")
   expect last_page.contains("▸ 9") and not last_page.contains("Mass")
   expect player.press("b") == table_screen
 }
@@ -153,7 +153,7 @@ test "Enter loads a page, which keeps its test through edits of the table" {
   var player = with_two_pages()
   before = pages(edit player)
   expect not player.press("b\r").contains("Notebook")
-  expect player.app.game.desk.selection == starting(4, table_a).app.game.desk.selection
+  expect player.app.game.desk.selection == table_a
   expect player.press("s").contains("already on page 1.")
   expect player.press("lo").contains("This table is untested")
   _ = player.press(escape)
@@ -181,9 +181,8 @@ test "a table that's deleted and saved again starts afresh" {
 }
 
 test "with a full notebook, m and y still buy data and test all nine pages" (seed: u32) {
-  var player = starting(seed, [])
-  _ = player.press("\x1b[Cs".repeat(9))
-  expect player.press("\x1b[Cs").contains("No page is free")
+  var player = with_full_notebook(seed)
+  expect player.press("{right}s").contains("No page is free")
   screen = player.press("my")
   expect screen.contains("the table wasn't saved") and screen.contains("30 h of computing left")
   expect pages(edit player).count(page => page.contains(" of 50 ") and page.contains(" of 1,000 "))

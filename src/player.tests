@@ -8,6 +8,14 @@ import ./seed { Seed }
 import ./selection { Limit, Selection }
 import ./view
 
+pub const up = "\x1b[A"
+pub const down = "\x1b[B"
+pub const right = "\x1b[C"
+pub const left = "\x1b[D"
+pub const shift_right = "\x1b[1;2C"
+pub const shift_left = "\x1b[1;2D"
+pub const escape = "\x1b"
+
 pub data Player { app: App, session: ui.Session }
 
 pub fn Player.at_briefing(take game: Game) -> Player {
@@ -73,43 +81,58 @@ pub fn dialog_lines(screen: Str) -> List<Text> {
     .filter(line => not line.is_empty())
 }
 
-// A player at the start of a hunt, whose table has these limits and no others.
-pub fn starting(seed: u32, limits: [Limit]) -> Player {
-  var player = Player.at_table(Game.new(Seed { hunt: seed })), selection = Selection.new()
-  for limit in limits { selection = selection.replacing(limit) }
+// A player at the start of a hunt, who has set this table.
+pub fn starting(seed: u32, selection: Selection = Selection.new()) -> Player {
+  var player = Player.at_table(Game.new(Seed { hunt: seed }))
   player.app.load(selection)
   player
 }
 
+pub fn Player.load_par(edit self) { @app.load(@app.game.desk.hunt.par) }
+
+// A player who has loaded the par table, which is tight enough for samples to disagree about it.
+pub fn tuned(seed: u32) -> Player {
+  var player = starting(seed)
+  player.load_par()
+  player
+}
+
+// The table that has these limits and no others.
+pub fn table_of(limits: [Limit]) -> Selection {
+  var selection = Selection.new()
+  for limit in limits { selection = selection.replacing(limit) }
+  selection
+}
+
 // Mass 174 to 192 GeV, Angle 0° to 102°, Tracks 42 to 62 and Flight path 170 to 400 µm.
-pub const table_a = [
+pub const table_a = table_of([
   Limit { measure: :mass, low: 37, high: 46 },
   Limit { measure: :angle, high: 34 },
   Limit { measure: :tracks, low: 40 },
   Limit { measure: :flight, low: 17, high: 40 },
-]
+])
 
 // Table A with Flight path cleared.
-pub const table_b = [table_a[0], table_a[1], table_a[2]]
+pub const table_b = table_a.replacing(Limit { measure: :flight })
 
 // Mass 164 to 180 GeV, Energy 130 to 300 GeV, Missing energy 42 to 114 GeV and Tracks 2 to 25.
-pub const table_c = [
+pub const table_c = table_of([
   Limit { measure: :mass, low: 32, high: 40 },
   Limit { measure: :energy, low: 26 },
   Limit { measure: :missing, low: 21, high: 57 },
   Limit { measure: :tracks, high: 23 },
-]
+])
 
 // Mass 152 to 164 GeV, Energy 145 to 295 GeV, Angle 0° to 108°, Missing energy 0 to 118 GeV,
 // Tracks 2 to 21 and Flight path 10 to 600 µm.
-pub const table_d = [
+pub const table_d = table_of([
   Limit { measure: :mass, low: 26, high: 32 },
   Limit { measure: :energy, low: 29, high: 59 },
   Limit { measure: :angle, high: 36 },
   Limit { measure: :missing, high: 59 },
   Limit { measure: :tracks, high: 19 },
   Limit { measure: :flight, low: 1 },
-]
+])
 
 // Page 1 has table A, after two purchases. Page 2 has A with Flight path cleared, after one.
 pub fn with_two_pages() -> Player {
@@ -118,9 +141,23 @@ pub fn with_two_pages() -> Player {
   player
 }
 
-// Opens the notebook, reads the line of each page that's in use, and closes it.
-pub fn pages(edit player: Player) -> List<Text> {
+// These keys put a different table on every page, and leave the last of them set.
+pub const fill_notebook = "{right}s".repeat(9)
+
+pub fn with_full_notebook(seed: u32) -> Player {
+  var player = starting(seed)
+  _ = player.press(fill_notebook)
+  player
+}
+
+// Opens the notebook, reads the line of each of its nine pages, and closes it.
+pub fn all_pages(edit player: Player) -> List<Text> {
   lines = dialog_lines(player.press("b"))[2..11].map(line => Text(line.trim_prefix("▸ ")))
   _ = player.press("b")
-  lines.filter(line => not line.ends_with("empty"))
+  lines
+}
+
+// The same for just the pages that are in use.
+pub fn pages(edit player: Player) -> List<Text> {
+  all_pages(edit player).filter(line => not line.ends_with("empty"))
 }

@@ -5,16 +5,8 @@ import ./experiment { Experiment }
 import ./game { Desk, Game }
 import ./model
 import ./notebook { Slot }
-import ./player { Player, dialog_lines, line_with }
-import ./seed { Seed }
+import ./player { Player, all_pages, dialog_lines, line_with, starting, table_of, tuned }
 import ./selection { Limit, Selection }
-
-// A player who has loaded the par table, which is tight enough for samples to disagree about it.
-fn tuned(seed: u32) -> Player {
-  var player = Player.at_table(Game.new(Seed { hunt: seed }))
-  player.app.load(player.app.game.desk.hunt.par)
-  player
-}
 
 test "each doubling tests the table on the new half alone" {
   var player = tuned(each(1, 2, 3))
@@ -106,7 +98,7 @@ fn expect_true_report(take player: Player, doublings: Int, is_claimed: Bool) {
 
 test "the report is true in every outcome, and stays so after edits in hindsight" {
   var player = Player.with_box(each(true, false))
-  if each(true, false) { player.app.load(player.app.game.desk.hunt.par) }
+  if each(true, false) { player.load_par() }
   expect_true_report(player, doublings: each(0, 1, 2), is_claimed: each(true, false))
 }
 
@@ -251,16 +243,16 @@ fn expect_true_screens(take player: Player) {
 
 test "every count and bar is true at each stage, whichever row is picked" {
   var player = Player.with_box(true)
-  player.app.load(player.app.game.desk.hunt.par)
+  player.load_par()
   row = each(0..6)
   _ = player.press("{"m".repeat(row % 4)}{"j".repeat(row)}l")
   expect_true_screens(player)
 }
 
 test "every count and bar is true of any hunt" (seed: u32, a: Limit, b: Limit, row: Measure) {
-  var player = Player.at_table(Game.new(Seed { hunt: seed }))
+  var player = starting(seed)
   _ = player.press("j".repeat(Int(row)))
-  player.app.load(Selection.new().replacing(a).replacing(b))
+  player.app.load(table_of([a, b]))
   expect_true_screens(player)
 }
 
@@ -333,10 +325,9 @@ fn save_plainly(edit pages: List<PlainPage?>, selection: Selection) {
 }
 
 fn expect_true_notebook(edit player: Player, pages: [PlainPage?]) {
-  lines = dialog_lines(player.press("b"))[2..11].map(line => Text(line.trim_prefix("▸ ")))
+  lines = all_pages(edit player)
   desk = player.app.game.desk
   expect lines == List.filled_by(9, at => "{at + 1} {pages[at]?.line(desk) else "empty"}")
-  _ = player.press("b")
 }
 
 // With so few tables and pages, steps often come back to the same ones.

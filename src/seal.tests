@@ -2,7 +2,7 @@
 import extra/tui { Event }
 import ./experiment { Experiment }
 import ./game { Game }
-import ./player { Player }
+import ./player { Player, fill_notebook }
 import ./seed { Seed }
 
 type Worlds { full: Player, empty: Player }
@@ -62,8 +62,8 @@ test "no screen before the opening depends on the box" (choices: List<u8>, rows:
 test "no one key gives the box away, on the table or in a dialog" {
   var start = Worlds.new()
   thin = "{"L".repeat(12)}j{"L".repeat(12)}"
-  full = "ls".repeat(9)
-  start.press(each("", "LLL\tHHjL", "LLLm", thin, "?", "Lo", "LmLsb", "LLmo", "{full}lm", "Loq"))
+  full = "{fill_notebook}lm"
+  start.press(each("", "LLL\tHHjL", "LLLm", thin, "?", "Lo", "LmLsb", "LLmo", full, "Loq"))
   for event in start.keys_short_of_opening() {
     var worlds = copy start
     worlds.send(event)

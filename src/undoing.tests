@@ -2,18 +2,11 @@
 import random
 import ./app { App }
 import ./player {
-  Player, dialog_lines, line_with, pages, screen_after, starting, table_a, table_c, with_two_pages,
+  Player, dialog_lines, fill_notebook, left, line_with, pages, right, screen_after, shift_right,
+  starting, table_a, table_b, table_c, up, with_two_pages,
 }
 
-const up = "\x1b[A"
-const right = "\x1b[C"
-const left = "\x1b[D"
-const shift_right = "\x1b[1;2C"
 const nothing = "Nothing to undo."
-
-fn has_table_a(player: Player) -> Bool {
-  player.app.game.desk.selection == starting(4, table_a).app.game.desk.selection
-}
 
 fn shows_mass_from(screen: Str, gev: Int) -> Bool {
   line_with(screen, "Mass").starts_with("▸ Mass {gev} GeV 220 GeV")
@@ -22,7 +15,7 @@ fn shows_mass_from(screen: Str, gev: Int) -> Bool {
 fn shows_sigma(screen: Str, sigma: Str) -> Bool { line_with(screen, "σ").starts_with("{sigma} ") }
 
 test "each u takes back one move, with or without Shift, and there's no redo" (seed: u32) {
-  var player = starting(seed, [])
+  var player = starting(seed)
   expect player.press("u").contains(nothing)
   expect shows_mass_from(player.press("{right}{right}{shift_right}"), 114)
   for gev in [104, 102, 100] {
@@ -36,7 +29,7 @@ test "each u takes back one move, with or without Shift, and there's no redo" (s
 }
 
 test "a key that changed nothing isn't a step, and nor is the help" (seed: u32) {
-  var player = starting(seed, [])
+  var player = starting(seed)
   expect player.press("{right}{left}{left}xss?\r").contains("already on page 1.")
   expect not player.press("u").contains("on page 1") and pages(edit player).is_empty()
   expect shows_mass_from(player.press("u"), 102)
@@ -48,7 +41,9 @@ test "u takes back an x, and puts the cursor where it was" {
   var player = starting(4, table_a)
   expect shows_sigma(player.press("{up}\tx"), "5.4σ")
   screen = player.press("{up}{up}\tu")
-  expect has_table_a(player) and player.app.measure == :flight and player.app.side == :upper
+  expect player.app.game.desk.selection == table_a
+    and player.app.measure == :flight
+    and player.app.side == :upper
   expect line_with(screen, "Pass every row") == "Pass every row 32 1"
   expect shows_sigma(screen, "9.3σ")
 }
@@ -57,7 +52,7 @@ test "a load is one step, however many rows it changed" {
   var player = starting(4, table_a)
   expect shows_sigma(player.press("skxkx"), "2.8σ")
   _ = player.press("b\r")
-  expect has_table_a(player)
+  expect player.app.game.desk.selection == table_a
   expect shows_sigma(player.press("u"), "2.8σ")
   expect shows_sigma(player.press("u"), "5.4σ")
   expect pages(edit player) == ["1 9.3σ? untested"]
@@ -109,7 +104,7 @@ test "u goes back past an m that bought nothing, and a question that was decline
 }
 
 test "after the verdict, u takes back edits for no points, and never reaches another hunt" {
-  var player = starting(4, table_a[..3])
+  var player = starting(4, table_b)
   expect player.press("oy\rw").contains("scored 400")
   expect shows_sigma(player.press("\rp"), "5.0σ")
   screen = player.press("u")
@@ -192,7 +187,7 @@ test "the briefing teaches u, and what it can't take back" {
 test "the key hints have u wherever there can be a step to take back, and still fit" {
   screen = screen_after(each("", "b", "oy\rw\r", "oy\rwb"))
   expect screen.contains("u undo") and screen.contains("q quit")
-  expect screen_after("{"ls".repeat(10)}")
+  expect screen_after("{fill_notebook}ls")
     .contains("u undo  No page is free, so the table wasn't saved.")
   expect line_with(screen_after("oy\rw\rpu"), "u undo") == "u undo Took back loading a table."
 }

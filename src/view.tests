@@ -1,15 +1,10 @@
 import extra/tui { Style }
 import ./game { Game }
-import ./player { Player, line_with, screen_after, starting, table_a }
+import ./player {
+  Player, down, escape, left, line_with, right, screen_after, shift_left, shift_right, starting,
+  table_a, up,
+}
 import ./seed { Seed }
-
-const up = "\x1b[A"
-const down = "\x1b[B"
-const right = "\x1b[C"
-const left = "\x1b[D"
-const escape = "\x1b"
-const shift_right = "\x1b[1;2C"
-const shift_left = "\x1b[1;2D"
 
 test "arrows and letters both move the limits" {
   keys = each("{down}{right}{shift_right}\t{shift_left}{left}{left}", "jlL Hhh")
@@ -165,7 +160,7 @@ test "each decision gets its report" {
     (false, "w", "RULED OUT.", "Score 490"),
   )
   var player = Player.with_box(has_particle)
-  player.app.load(player.app.game.desk.hunt.par)
+  player.load_par()
   screen = player.press("moy\r{keys}")
   expect screen.contains(headline) and line_with(screen, "Score").contains(score)
 }
@@ -350,7 +345,7 @@ test "in a large window, the table's screen is centered and 34 lines tall" {
 }
 
 test "in a large window, the forecast shows above the help unless it has a warning" {
-  var clear = starting(4, []), thin = starting(4, table_a)
+  var clear = starting(4), thin = starting(4, table_a)
   clear.session.resize((120, 50))
   thin.session.resize((120, 50))
   shown = clear.press("?").lines()[10..12].map(line => Text(line.trim()))

@@ -3,7 +3,8 @@ import ./game { Desk }
 import ./model
 import ./notebook { Page }
 import ./player {
-  Player, dialog_lines, line_with, pages, starting, table_a, table_b, table_c, table_d,
+  Player, dialog_lines, line_with, pages, starting, table_a, table_b, table_c, table_d, tuned,
+  with_full_notebook,
 }
 
 const legend = "? marks a promise that rests on fewer than ten practice collisions."
@@ -114,9 +115,8 @@ test "with exactly ten in the fresh data, there's no warning or mark anywhere" {
 }
 
 test "m's question never covers a warning and leaves its forecast showing" {
-  var player = starting(4, [])
-  _ = player.press("ls".repeat(9))
-  player.app.load(starting(4, table_a).app.game.desk.selection)
+  var player = with_full_notebook(4)
+  player.app.load(table_a)
   player.session.resize((80, each(24..40)))
   expect player.press("m").contains("Buy more data?")
   expect_warned(edit player)
@@ -230,8 +230,7 @@ test "before the verdict, each screen warns of just the thin figures that it giv
   set_time_limit(120s)
 
   // The par table passes about ten of the first few thousand, so there are figures on both sides.
-  var player = starting(seed, [])
-  player.app.load(player.app.game.desk.hunt.par)
+  var player = tuned(seed)
   player.session.resize((80, 24 + Int(rows) % 32))
   for move in moves {
     _ = player.press(move.keys)
