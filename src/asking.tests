@@ -16,6 +16,12 @@ test "until the verdict, q asks first, and y quits" {
   expect player.session.has_quit()
 }
 
+test "after the verdict, q quits at once from anywhere" {
+  var player = Player.new()
+  _ = player.press("oy\rw{each("", "b", "\r", "\r?")}q")
+  expect player.session.has_quit()
+}
+
 test "a slip of q costs nothing, in the question before opening or beside w" {
   var player = starting(4, table_a)
   opening = player.press("o")
@@ -56,6 +62,17 @@ test "the count waits while q asks" {
   expect player.press("") != screen_after("oy")
 }
 
+test "a window that's too small says so, and takes no key but q" {
+  var player = Player.new()
+  player.session.resize(each((79, 24), (80, 23)))
+  for key in ["L", "j", "\t", "m", "s", "b", "o", "y", "?"] {
+    expect player.press(key).contains("at least 80 by 24") and player.app == Player.new().app
+  }
+
+  _ = player.press("q")
+  expect player.session.has_quit()
+}
+
 test "in a window that's too small, q quits at once even if it has asked, and y doesn't" {
   var player = Player.new()
   question = player.press("q")
@@ -67,6 +84,14 @@ test "in a window that's too small, q quits at once even if it has asked, and y 
   player.session.resize((79, 24))
   _ = player.press("q")
   expect player.session.has_quit()
+}
+
+test "the box only opens after y" {
+  var player = Player.new()
+  expect player.press("o").contains("Open the box?")
+  expect player.press(each("n", escape)) == screen_after("")
+  expect player.press("y") == screen_after("")
+  expect player.press("oy").contains("the box is open")
 }
 
 test "with a full notebook, m asks before it spends" {

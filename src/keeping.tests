@@ -36,25 +36,12 @@ test "s does nothing from the opening on" {
   expect player.press("s") == screen and player.app == before
 }
 
-test "the question before opening warns of a table that's unsaved, or saved and untested" {
-  var player = starting(4, table_a)
-  screen = player.press(each("o", "so", "mlso", "mlo"))
-  expect screen.contains("This table is untested") and not screen.contains("fair promise")
-}
-
 test "the question gives the fair promise of a tested page's table, however it was reached" {
   var player = with_two_pages()
   expect player.press("o").contains("Its fair promise is 4.4σ.")
   screen = player.press("nkLLLll\tHHHHo")
   expect screen.contains("Your table promises 5.8σ.") and screen.contains("fair promise is 5.2σ.")
   expect not screen.contains("untested") and not screen.contains("That rests on")
-}
-
-test "a fair promise that rests on little says so" {
-  var player = starting(4, table_a)
-  screen = player.press("mo")
-  expect screen.contains("Its fair promise is 6.4σ.")
-  expect screen.contains("That rests on 3 practice collisions.")
 }
 
 // Mass 100 to 100 GeV and Energy 300 to 300 GeV.

@@ -22,17 +22,6 @@ test "x clears only the row that the cursor is on" {
   expect line_with(screen, "Energy").starts_with("▸ Energy 0 GeV 300 GeV")
 }
 
-test "a window that's too small says so, and takes no key but q" {
-  var player = Player.new()
-  player.session.resize(each((79, 24), (80, 23)))
-  for key in ["L", "j", "\t", "m", "s", "b", "o", "y", "?"] {
-    expect player.press(key).contains("at least 80 by 24") and player.app == Player.new().app
-  }
-
-  _ = player.press("q")
-  expect player.session.has_quit()
-}
-
 test "each row shows the practice signal and background that survive" {
   var player = Player.new()
   expect line_with(player.press(""), "Pass every row") == "Pass every row 50 1,000"
@@ -48,12 +37,6 @@ test "each row shows the practice signal and background that survive" {
 
 test "the screen is the same whichever limit was set first" {
   expect screen_after("LLLjLLjLkk") == screen_after("jjLkLLkLLL")
-}
-
-test "a forecast that rests on little says so" {
-  expect not screen_after("").contains("rests on")
-  expect screen_after("{"L".repeat(12)}j{"L".repeat(12)}")
-    .contains("rests on 0 practice collisions")
 }
 
 test "the plot follows the cursor, and marks the readings that are kept" {
@@ -101,14 +84,6 @@ test "new data tests the table, and the next edit clears that result" {
   (promise, _) = meter.cut(' ')
   expect player.press("m").contains("Your table promised {promise}. On the fresh data alone")
   expect not player.press("h").contains("promised")
-}
-
-test "the box only opens after y" {
-  var player = Player.new()
-  expect player.press("o").contains("Open the box?")
-  expect player.press(each("n", escape)) == screen_after("")
-  expect player.press("y") == screen_after("")
-  expect player.press("oy").contains("the box is open")
 }
 
 test "an opened box is counted in a few seconds, or at once after Enter" {
@@ -255,12 +230,6 @@ test "the total adds up every hunt of a long sitting" {
   }
 }
 
-test "after the verdict, q quits at once from anywhere" {
-  var player = Player.new()
-  _ = player.press("oy\rw{each("", "b", "\r", "\r?")}q")
-  expect player.session.has_quit()
-}
-
 test "no keys break the screen, at any stage or size" (choices: List<u8>, columns: u8, rows: u8) {
   var player = Player.new()
   _ = player.press(each("", "mlsb", "oy\r", "mlsoyb", "oy\rc\r"))
@@ -342,20 +311,6 @@ test "in a large window, the table's screen is centered and 34 lines tall" {
   lines = player.press("").lines().map(line => Text(line))
   expect lines[0].starts_with("{" ".repeat(21)}BEFORE OPENING THE BOX")
   expect lines[33].trim().ends_with("q quit") and lines[34..].all(line => line.is_blank())
-}
-
-test "in a large window, the forecast shows above the help unless it has a warning" {
-  var clear = starting(4), thin = starting(4, table_a)
-  clear.session.resize((120, 50))
-  thin.session.resize((120, 50))
-  shown = clear.press("?").lines()[10..12].map(line => Text(line.trim()))
-  expect shown[0] == "Forecast for the box: 47.0 signal over 4000.0 ± 4.0 background"
-  expect shown[1].starts_with("0.7σ ")
-
-  before = thin.press("")
-  expect before.lines()[10].contains("Forecast") and before.lines()[11].contains("rests on 1")
-  expect thin.press("?").lines()[10..12].all(line => line.is_blank())
-  expect thin.press("?") == before
 }
 
 test "the meter's figure is green from 5σ, yellow from 3σ, and otherwise has no color" {

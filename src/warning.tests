@@ -3,8 +3,8 @@ import ./game { Desk }
 import ./model
 import ./notebook { Page }
 import ./player {
-  Player, dialog_lines, line_with, pages, starting, table_a, table_b, table_c, table_d, tuned,
-  with_full_notebook,
+  Player, dialog_lines, line_with, pages, screen_after, starting, table_a, table_b, table_c,
+  table_d, tuned, with_full_notebook,
 }
 
 const legend = "? marks a promise that rests on fewer than ten practice collisions."
@@ -14,6 +14,25 @@ fn warnings(screen: Str) -> List<Text> {
   screen.lines()
     .filter(line => line.contains("rests on"))
     .map(line => Text((line.split_text("│").get(1) else line).trim()))
+}
+
+test "a forecast that rests on little says so" {
+  expect not screen_after("").contains("rests on")
+  expect screen_after("{"L".repeat(12)}j{"L".repeat(12)}")
+    .contains("rests on 0 practice collisions")
+}
+
+test "a fair promise that rests on little says so" {
+  var player = starting(4, table_a)
+  screen = player.press("mo")
+  expect screen.contains("Its fair promise is 6.4σ.")
+  expect screen.contains("That rests on 3 practice collisions.")
+}
+
+test "the question before opening warns of a table that's unsaved, or saved and untested" {
+  var player = starting(4, table_a)
+  screen = player.press(each("o", "so", "mlso", "mlo"))
+  expect screen.contains("This table is untested") and not screen.contains("fair promise")
 }
 
 test "a thin forecast keeps its warning from the question to the decision" {
@@ -127,6 +146,20 @@ test "the help never covers a warning and leaves its forecast showing, in a tall
   player.session.resize((80, each(42..52)))
   screen = player.press(each("?", "oy\r?"))
   expect screen.contains("4.0 ± 4.0") == screen.contains("rests on 1 practice collision")
+}
+
+test "in a large window, the forecast shows above the help unless it has a warning" {
+  var clear = starting(4), thin = starting(4, table_a)
+  clear.session.resize((120, 50))
+  thin.session.resize((120, 50))
+  shown = clear.press("?").lines()[10..12].map(line => Text(line.trim()))
+  expect shown[0] == "Forecast for the box: 47.0 signal over 4000.0 ± 4.0 background"
+  expect shown[1].starts_with("0.7σ ")
+
+  before = thin.press("")
+  expect before.lines()[10].contains("Forecast") and before.lines()[11].contains("rests on 1")
+  expect thin.press("?").lines()[10..12].all(line => line.is_blank())
+  expect thin.press("?") == before
 }
 
 // What a figure is about: the table on all the data, its fair test, or the half that m last bought.
