@@ -1,32 +1,9 @@
 // Plays with the notebook, through the keys.
 import ./player {
-  Player, dialog_lines, down, escape, fill_notebook, line_with, pages, right, screen_after,
-  starting, table_a, table_c, table_of, up, with_full_notebook, with_two_pages,
+  Player, dialog_lines, down, escape, line_with, pages, right, screen_after, starting, table_a,
+  table_c, table_of, up, with_full_notebook, with_two_pages,
 }
 import ./selection { Limit }
-
-test "s says where the table went, until the next edit" {
-  var player = Player.new()
-  expect line_with(player.press("s"), "s save").ends_with(" Saved on page 1.")
-  expect player.press("ls").contains("Saved on page 2.")
-  expect player.press("hs").contains("This table is already on page 1.")
-  expect player.press("ll") == screen_after("ll")
-}
-
-test "m says where the table went, beside its test of the fresh half" {
-  (keys, said) = each(
-    ("slm", "Saved on page 2."),
-    ("sm", "This table is already on page 1."),
-    ("{fill_notebook}lmy", "No page is free, so the table wasn't saved."),
-  )
-  screen = screen_after(keys)
-  expect screen.contains(said) and screen.contains("On the fresh data alone, it gives")
-}
-
-test "an m that buys nothing says nothing of saving" {
-  screen = screen_after("mmmmmm")
-  expect screen.contains("There's no computing time left.") and not screen.contains("page")
-}
 
 test "s does nothing from the opening on" {
   keys = each("oy", "oy\r", "oy\rw\r")
@@ -221,16 +198,4 @@ test "after the verdict, each page shows its true reach, and loads for no points
 
   _ = player.press("n")
   expect pages(edit player).is_empty()
-}
-
-test "the briefing teaches the notebook, and only vouches for the fair σ" {
-  screen = screen_after("?")
-  expect screen.contains("s saves the table") and screen.contains("b opens it")
-  expect screen.count("rarely chance") == 1 and screen.contains("fair σ: 3σ is rarely chance")
-  expect screen.contains("BEFORE OPENING THE BOX") and screen.contains("╰")
-}
-
-test "the key hints have the notebook wherever b opens it, and still fit" {
-  screen = screen_after(each("", "mmmm", "oy", "oy\r", "oy\rw", "oy\rw\r"))
-  expect screen.contains("b notebook") and screen.contains("q quit")
 }

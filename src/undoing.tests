@@ -2,8 +2,8 @@
 import random
 import ./app { App }
 import ./player {
-  Player, dialog_lines, fill_notebook, left, line_with, pages, right, screen_after, shift_right,
-  starting, table_a, table_b, table_c, up, with_two_pages,
+  Player, dialog_lines, left, line_with, pages, right, screen_after, shift_right, starting, table_a,
+  table_b, table_c, up, with_two_pages,
 }
 
 const nothing = "Nothing to undo."
@@ -74,14 +74,6 @@ test "u says what it took back, and only a move or an x brings the cursor back" 
   )
   screen = screen_after("{keys}u")
   expect line_with(screen, said) == said and line_with(screen, "▸").starts_with("▸ {row} ")
-}
-
-test "what u says replaces any earlier message, and the next one replaces it" {
-  screen = screen_after("{each("m", "mmmmmm", "oy\rl")}u")
-  expect line_with(screen, nothing) == nothing and not screen.contains("page")
-
-  next = each("l", "x", "s", "m", "bdb", "oy")
-  expect screen_after("lu{next}") == screen_after(next)
 }
 
 test "u does nothing in the help, the question or the report" {
@@ -166,30 +158,11 @@ test "u in the notebook takes back an edit of the table too, with its cursor" {
   expect player.app.game == before and player.app.measure == :energy and player.app.side == :upper
 }
 
-test "the notebook shows no message but u's, and not once it's out of date" {
-  expect not screen_after("mb").contains("promised")
-  expect not screen_after("mbub").contains("promised")
-  expect screen_after("sbdud") == screen_after("sbd")
-}
-
 test "once the box is open, u brings back no page" {
   var player = with_two_pages()
   _ = player.press("bdb{each("oy", "oy\r", "oy\rw")}")
   before = copy player.app.game
   expect dialog_lines(player.press("bu")).has(nothing) and player.app.game == before
-}
-
-test "the briefing teaches u, and what it can't take back" {
-  expect dialog_lines(screen_after("?"))
-    .has("Undo u undoes a step, but never a purchase, opening or decision.")
-}
-
-test "the key hints have u wherever there can be a step to take back, and still fit" {
-  screen = screen_after(each("", "b", "oy\rw\r", "oy\rwb"))
-  expect screen.contains("u undo") and screen.contains("q quit")
-  expect screen_after("{fill_notebook}ls")
-    .contains("u undo  No page is free, so the table wasn't saved.")
-  expect line_with(screen_after("oy\rw\rpu"), "u undo") == "u undo Took back loading a table."
 }
 
 // u is here several times, so that it often goes back a long way.

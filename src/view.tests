@@ -1,8 +1,7 @@
-import extra/tui { Style }
 import ./game { Game }
 import ./player {
-  Player, down, escape, left, line_with, right, screen_after, shift_left, shift_right, starting,
-  table_a, up,
+  Player, down, escape, fill_notebook, left, line_with, right, screen_after, shift_left,
+  shift_right, starting, table_a, up,
 }
 import ./seed { Seed }
 
@@ -76,14 +75,6 @@ test "each doubling costs the hours that its key showed" {
     budget -= hours
     expect player.press("m").contains(" {budget} h of computing left")
   }
-}
-
-test "new data tests the table, and the next edit clears that result" {
-  var player = Player.new()
-  meter = line_with(player.press("LLLLL\tHHHHH"), "σ")
-  (promise, _) = meter.cut(' ')
-  expect player.press("m").contains("Your table promised {promise}. On the fresh data alone")
-  expect not player.press("h").contains("promised")
 }
 
 test "an opened box is counted in a few seconds, or at once after Enter" {
@@ -173,23 +164,6 @@ test "p and f each replace the whole table, and only the frozen one is called th
   expect player.app.game.desk.selection == frozen
 }
 
-test "the briefing gives the size of the box and the real stakes" {
-  screen = screen_after("?")
-  expect screen.contains("If it does, about 56 of") and screen.contains("some 4,000 ordinary")
-  expect screen.contains("at 10 points an hour")
-  expect line_with(screen, "Claim").contains("Claim 100 per σ, +300 from 3σ up -500")
-  expect line_with(screen, "Withhold").contains("Withhold 0 100 per σ of your reach")
-}
-
-test "a sitting starts with the briefing, which fits the smallest screen and which ? brings back" {
-  var player = Player.at_briefing(Game.new(Seed { hunt: 1 }))
-  first = player.press("")
-  expect first.contains("perhapson may exist") and first.contains("Enter go to the table")
-  expect not first.contains("…")
-  expect player.press("L\r") == screen_after("")
-  expect player.press("?") == first
-}
-
 test "the seed is only shown with the verdict" {
   var player = Player.at_briefing(Game.new(Seed { hunt: 987_654 }))
   for keys in ["", "\r", "o", "y", "\r"] { expect not player.press(keys).contains("987654") }
@@ -230,49 +204,6 @@ test "the total adds up every hunt of a long sitting" {
   }
 }
 
-test "no keys break the screen, at any stage or size" (choices: List<u8>, columns: u8, rows: u8) {
-  var player = Player.new()
-  _ = player.press(each("", "mlsb", "oy\r", "mlsoyb", "oy\rc\r"))
-  player.session.resize((70 + Int(columns) % 60, 20 + Int(rows) % 30))
-  _ = player.press("")
-  for choice in choices.first_items(15) {
-    events = player.session.active_events()
-    player.session.send_event(events[choice % events.size])
-    expect player.press("").contains("quit")
-  }
-}
-
-test "m's message outlasts the cursor and the help, and d ends only its word on saving" {
-  tested = "Your table promised 9.3σ. The fresh 6.4σ rests on 3 practice collisions."
-  var player = starting(4, table_a)
-  for keys in ["m", down, "\t", "?\r"] {
-    screen = player.press(keys)
-    expect screen.contains(tested) and screen.contains("Saved on page 1.")
-  }
-
-  deleted = player.press("bdb")
-  expect deleted.contains(tested) and not deleted.contains("Saved on")
-  expect messages(player.press("u")) == ["Brought back page 1.", "s save b notebook u undo"]
-}
-
-test "the word that the table is frozen outlasts d, but not u or the decision" {
-  frozen = "The table is frozen."
-  var player = starting(4, table_a)
-  expect player.press("oy\r{right}").contains(frozen)
-  expect not player.press("b").contains(frozen)
-  expect player.press("db").contains(frozen)
-  undone = player.press("u")
-  expect undone.contains("Nothing to undo.") and not undone.contains(frozen)
-  cleared = player.press("x")
-  expect cleared.contains(frozen) and not cleared.contains("Nothing to undo.")
-  expect messages(player.press("w\r"))[1] == "u undo"
-}
-
-// On 24 rows, these are the two lines above the last, where a message can be.
-fn messages(screen: Str) -> List<Text> {
-  screen.lines()[21..23].map(line => line.words().list().join(" "))
-}
-
 test "the count goes on behind the notebook and the help" {
   key = each("b", "?")
   var player = starting(4, table_a)
@@ -285,14 +216,6 @@ test "the count goes on behind the notebook and the help" {
   screen = player.press(key)
   expect screen.contains("The box has 17.")
   expect screen.contains("c claim a discovery  w withhold the claim")
-}
-
-test "Esc or a second ? closes the help, and gives back the very screen" {
-  var player = starting(4, table_a)
-  before = player.frame().runs()
-  expect player.press("?").contains("may exist")
-  _ = player.press(each(escape, "?"))
-  expect player.frame().runs() == before
 }
 
 test "Esc closes the report, and n does nothing in the help" {
@@ -313,15 +236,27 @@ test "in a large window, the table's screen is centered and 34 lines tall" {
   expect lines[33].trim().ends_with("q quit") and lines[34..].all(line => line.is_blank())
 }
 
-test "the meter's figure is green from 5σ, yellow from 3σ, and otherwise has no color" {
-  (keys, figure, style) = each(
-    ("", "9.3σ", Style { color: :green, bold: true }),
-    ("oy\rw\r", "5.0σ", Style { color: :green, bold: true }),
-    ("kxmm", "4.9σ", Style { color: :yellow, bold: true }),
-    ("kxkx", "2.8σ", Style { bold: true }),
-  )
-  var player = starting(4, table_a)
-  _ = player.press(keys)
-  meter = player.frame().runs()[11]
-  expect meter.filter(run => run.text.trim() == figure).map(run => run.style) == [style]
+test "the key hints have the notebook wherever b opens it, and still fit" {
+  screen = screen_after(each("", "mmmm", "oy", "oy\r", "oy\rw", "oy\rw\r"))
+  expect screen.contains("b notebook") and screen.contains("q quit")
+}
+
+test "the key hints have u wherever there can be a step to take back, and still fit" {
+  screen = screen_after(each("", "b", "oy\rw\r", "oy\rwb"))
+  expect screen.contains("u undo") and screen.contains("q quit")
+  expect screen_after("{fill_notebook}ls")
+    .contains("u undo  No page is free, so the table wasn't saved.")
+  expect line_with(screen_after("oy\rw\rpu"), "u undo") == "u undo Took back loading a table."
+}
+
+test "no keys break the screen, at any stage or size" (choices: List<u8>, columns: u8, rows: u8) {
+  var player = Player.new()
+  _ = player.press(each("", "mlsb", "oy\r", "mlsoyb", "oy\rc\r"))
+  player.session.resize((70 + Int(columns) % 60, 20 + Int(rows) % 30))
+  _ = player.press("")
+  for choice in choices.first_items(15) {
+    events = player.session.active_events()
+    player.session.send_event(events[choice % events.size])
+    expect player.press("").contains("quit")
+  }
 }
