@@ -159,7 +159,7 @@ pub fn App.buy_practice(edit self) {
     added_background = @game.desk.practice.background[was.practice.background.size..]
     tested = forecast.of(was.hunt, added_signal, added_background, was.selection)
     place = was.notebook.place_for(was.selection)
-    identical(@message, Message.bought(was.forecast().promise(), tested, place))
+    identical(@message, Message.bought(was.forecast(was.selection).promise(), tested, place))
   }
 
   // The table is saved first, as it would be by `save_table`.
@@ -172,18 +172,14 @@ pub fn App.buy_practice(edit self) {
     return
   }
 
-  promised = @game.desk.forecast().promise()
-  (signal, background) = (@game.desk.practice.signal.size, @game.desk.practice.background.size)
-  place = @game.desk.notebook.place_for(@game.desk.selection)
+  selection = @game.desk.selection
+  promised = @game.desk.forecast(selection).promise()
+  place = @game.desk.notebook.place_for(selection)
+  spent_before = @game.desk.practice.hours_spent
   @game.act(:buy_practice)
 
-  desk = @game.desk
-  fresh = forecast.of(
-    desk.hunt,
-    desk.practice.signal[signal..],
-    desk.practice.background[background..],
-    desk.selection,
-  )
+  (signal, background) = @game.desk.practice.bought_since(spent_before)
+  fresh = forecast.of(@game.desk.hunt, signal, background, selection)
   @message = :bought(promised, fresh, place)
 }
 

@@ -42,7 +42,7 @@ fn play_greedily(seed: u32, doublings: Int) -> Result {
 
   game.act(:open)
   opening = game.desk.stage.opening() else panic("it's open")
-  forecast = game.desk.forecast()
+  forecast = game.desk.forecast(opening.frozen)
   apparent = forecast.apparent(counts.survivors(opening.recorded, opening.frozen.limits))
   Result {
     promise: forecast.promise(),

@@ -130,7 +130,7 @@ fn confirm_opening(edit app: App) {
   claim if App.open_box never called { is_same_beneath(old app, app) }
 
   dialog("Open the box?", () => {
-    told = app.game.desk.forecast()
+    told = app.game.desk.forecast(app.game.desk.selection)
     ui.text(
       "Your table promises {sigma.label(told.promise())}. Opening the box freezes it, and there's no second try."
     )

@@ -25,8 +25,9 @@ pub data Desk {
   history: History = :empty,
 }
 
-pub fn Desk.forecast(self) -> Forecast {
-  forecast.of(@hunt, @practice.signal, @practice.background, @selection)
+// What all the practice data predicts for a table.
+pub fn Desk.forecast(self, selection: Selection) -> Forecast {
+  forecast.of(@hunt, @practice.signal, @practice.background, selection)
 }
 
 // A table has a fair test if its limits are exactly those of a tested page.

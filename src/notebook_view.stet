@@ -49,8 +49,7 @@ pub fn show(desk: Desk, picked: Slot) {
 }
 
 fn figures(desk: Desk, page: Page) -> List<Text> {
-  told = forecast.of(desk.hunt, desk.practice.signal, desk.practice.background, page.selection)
-  var cells: List<Text> = [promise(told)]
+  var cells: List<Text> = [promise(desk.forecast(page.selection))]
   cells.extend(match fair_test.of(desk.hunt, desk.practice, page) {
     some(fair) => [out_of(fair.signal), out_of(fair.background), promise(fair.forecast)]
     none => ["", "", "untested"]

@@ -2,7 +2,6 @@
 import extra/term_ui as ui
 import extra/tui { Style }
 import ./counts
-import ./forecast
 import ./game { Desk, Opening }
 import ./paint
 import ./scoring { Outcome }
@@ -58,7 +57,7 @@ pub fn show(desk: Desk, opening: Opening, verdict: Verdict) {
 
 fn show_comparison(desk: Desk, opening: Opening, verdict: Verdict) {
   limits = opening.frozen.limits
-  told = forecast.of(desk.hunt, desk.practice.signal, desk.practice.background, opening.frozen)
+  told = desk.forecast(opening.frozen)
   signal = counts.survivors(verdict.truth.signal, limits)
   background = counts.survivors(verdict.truth.background, limits)
   ui.label(

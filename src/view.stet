@@ -169,12 +169,15 @@ fn draw(edit frame: Frame, app: App) {
 fn contents(app: App) -> (Sheet, List<summary_view.Line>) {
   desk = app.game.desk
   match desk.stage {
-    :sealed => (sheet.of_practice(desk.practice), summary_view.of_forecast(desk.forecast()))
+    :sealed => {
+      summary = summary_view.of_forecast(desk.forecast(desk.selection))
+      (sheet.of_practice(desk.practice), summary)
+    }
     :opened(opening) => {
       counted = opening.recorded[app.uncounted..]
       passed = counts.survivors(counted, opening.frozen.limits)
-      tested = desk.fair_test(opening.frozen)
-      summary = summary_view.of_opening(desk.forecast(), tested, passed, app.uncounted)
+      (told, tested) = (desk.forecast(desk.selection), desk.fair_test(opening.frozen))
+      summary = summary_view.of_opening(told, tested, passed, app.uncounted)
       (sheet.of_opening(counted, desk.practice), summary)
     }
     :judged(opening, verdict) => {
