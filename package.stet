@@ -10,7 +10,10 @@ limits src/main.stet
   // Practice data only comes through a game, which charges for it.
   only src/game may use src/practice.Practice.new, src/practice.Practice.double
 
+  // Only a game records a step or takes one back.
+  only src/game may use src/desk.Desk.record, src/desk.Desk.undo
+
   // A new function in src/game could see into the box, so it has to be named here to be called.
-  only src/game may use src/game.stet except src/game.Game.new, src/game.Game.act, src/game.Game.revealed_seed, src/game.Desk.forecast, src/game.Desk.fair_test, src/game.Stage.opening
+  only src/game may use src/game.stet except src/game.Game.new, src/game.Game.act, src/game.Game.revealed_seed
   only src/main, src/app may use src/game.Game.new
   only src/main may use src/app.App.new

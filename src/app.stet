@@ -1,7 +1,8 @@
 // The state of the interface, and what the player can do to it.
 import ./collision { Measure, measure_count }
+import ./desk { Desk }
 import ./forecast
-import ./game { Desk, Game }
+import ./game { Game }
 import ./history { Edit }
 import ./message { Message }
 import ./notebook { Slot, page_count }

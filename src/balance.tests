@@ -2,7 +2,8 @@
 // desk.
 import ./collision { Measure }
 import ./counts
-import ./game { Desk, Game }
+import ./desk { Desk }
+import ./game { Game }
 import ./scoring { Decision }
 import ./seed { Seed }
 import ./selection { Limit, Side }

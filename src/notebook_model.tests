@@ -1,6 +1,6 @@
 // Checks the notebook and the fair test against plain pages.
 import ./collision { Collision }
-import ./game { Desk }
+import ./desk { Desk }
 import ./model
 import ./notebook { Slot }
 import ./player { Player, all_pages, line_with, tuned }

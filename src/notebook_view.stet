@@ -1,9 +1,9 @@
 // Lists the notebook's pages. Nothing here may read the box's collisions, even once it's open.
 import extra/term_ui as ui
 import ./collision { Measure }
+import ./desk { Desk }
 import ./fair_test { Tally }
 import ./forecast { Forecast }
-import ./game { Desk }
 import ./notebook { Page, Slot }
 import ./paint
 import ./selection { Limit }

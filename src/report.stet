@@ -2,7 +2,7 @@
 import extra/term_ui as ui
 import extra/tui { Style }
 import ./counts
-import ./game { Desk, Opening }
+import ./desk { Desk, Opening }
 import ./paint
 import ./scoring { Outcome }
 import ./sigma

@@ -1,6 +1,6 @@
 // Checks every line of the report against the plain model.
+import ./desk { Desk }
 import ./experiment { Experiment }
-import ./game { Desk }
 import ./model
 import ./player { Player, dialog_lines, tuned }
 import ./selection { Limit }

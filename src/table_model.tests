@@ -1,7 +1,7 @@
 // Checks the table, its plots and its summary against the plain model.
 import ./app { App }
 import ./collision { Collision, Measure }
-import ./game { Desk }
+import ./desk { Desk }
 import ./model
 import ./player { Player, line_with, starting, table_of, tuned }
 import ./selection { Limit }

@@ -1,5 +1,5 @@
 // A forecast or a promise is thin if it rests on fewer than ten practice background collisions.
-import ./game { Desk }
+import ./desk { Desk }
 import ./model
 import ./notebook { Page }
 import ./player {
