@@ -109,7 +109,7 @@ Indexes and arithmetic that aren't proved safe are checked at run time.
 | practice, experiment | The practice data, and what's in the box |
 | notebook, fair_test | The saved tables, and how they do on later data |
 | sigma, forecast, scoring, verdict | Significance and points |
-| seed, desk, game, history | What a hunt is made from, its stages, the seal on the box, and the steps that can be taken back |
+| seed, draws, desk, game, history | What a hunt is made from, its stages, the seal on the box, and the steps that can be taken back |
 | game_proofs | The part of `game` that exists only to be proved |
 | app, message, view, main | The interface's state, what it last said, its keys and the terminal |
 | table_view, summary_view, plot_view, sheet, paint | The parts of the screen |

@@ -7,6 +7,9 @@ limits src/main.stet
   // Nothing but the start of a game makes a box, so no hunt or practice sample can consult one.
   only src/game may use src/experiment.Experiment.run
 
+  // A box's seed can follow from a hunt's number, so nothing else deals from one.
+  only src/game may use src/draws.stet
+
   // Practice data only comes through a game, which charges for it.
   only src/game may use src/practice.Practice.new, src/practice.Practice.double
 

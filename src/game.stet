@@ -1,6 +1,6 @@
 // The rules of one hunt. This is the only module that can see into a sealed box.
-import random
 import ./desk { Desk, Opening }
+import ./draws { Draws }
 import ./experiment { Experiment }
 import ./history { Edit }
 import ./hunt { Hunt }
@@ -78,19 +78,6 @@ spec fn keeps_data(was: Practice, now: Practice) -> Bool {
     and now.background[..was.background.size] == was.background
 }
 
-// What a hunt's number is spent on. The last share makes the box, if that has no number of its own.
-data Draws { hunt: Hunt, practice_seed: u64, box_seed: u64 }
-
-fn Draws.of(number: u32) -> Draws {
-  claim never uses Experiment.run
-  claim last random.Rng.next returned drawn and drawn == result.box_seed
-
-  var rng = random.new(number)
-  hunt = Hunt.new(edit rng)
-  practice_seed = rng.next()
-  Draws { hunt, practice_seed, box_seed: rng.next() }
-}
-
 pub fn Game.new(seed: Seed) -> Game {
   // Neither the box nor its seed has a say in what the player starts with.
   spec drawn = Draws.of(seed.hunt)
@@ -111,7 +98,8 @@ pub fn Game.new(seed: Seed) -> Game {
   Game.sealing(hunt, Practice.new(hunt.theory, practice_seed), box, seed)
 }
 
-pub fn Game.sealing(
+// This is apart from `Game.new` so that game.tests can seal different boxes behind the same desk.
+fn Game.sealing(
   take hunt: Hunt,
   take practice: Practice,
   take box: Experiment,

@@ -1,6 +1,12 @@
+import random
 import ./collision { Measure }
 import ./selection { Limit }
 import ./sigma
+
+// A new game with this desk's hunt and practice data, and any box, for the tests of two worlds.
+pub fn sealed_with(desk: Desk, take box: Experiment, seed: Seed) -> Game {
+  Game.sealing(desk.hunt, desk.practice, box, seed)
+}
 
 const window = Limit { measure: :mass, low: 25, high: 35 }
 

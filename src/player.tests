@@ -3,7 +3,7 @@ import extra/term_ui as ui
 import extra/tui { Frame }
 import ./app { App }
 import ./experiment { Experiment }
-import ./game { Game }
+import ./game { Game, sealed_with }
 import ./seed { Seed }
 import ./selection { Limit, Selection }
 import ./view
@@ -39,9 +39,7 @@ pub fn Player.with_box(has_particle: Bool) -> Player {
   // The game's seed also makes a box like this one, in case anything starts a twin from it.
   var game_seed: u32 = 2
   while has_particle_from(game_seed) != has_particle { game_seed += 1 }
-  Player.at_table(Game.sealing(desk.hunt, desk.practice, Experiment.run(desk.hunt, seed), Seed {
-    hunt: game_seed,
-  }))
+  Player.at_table(sealed_with(desk, Experiment.run(desk.hunt, seed), Seed { hunt: game_seed }))
 }
 
 fn has_particle_from(seed: u32) -> Bool {

@@ -1,7 +1,7 @@
 // Plays the same keys in two worlds that differ in their boxes and seeds, to see if anything leaks.
 import extra/tui { Event }
 import ./experiment { Experiment }
-import ./game { Game }
+import ./game { Game, sealed_with }
 import ./player { Player, fill_notebook }
 import ./seed { Seed }
 
@@ -93,10 +93,8 @@ test "an open box doesn't show which collisions are signal until the decision" {
       .first_where(drawn => drawn.has_particle)
     else panic("half of all boxes have it")
   var worlds = Worlds {
-    full: Player.at_table(Game.sealing(desk.hunt, desk.practice, box, Seed { hunt: 1 })),
-    empty: Player.at_table(
-      Game.sealing(desk.hunt, desk.practice, experiment.lookalike_of(box), Seed { hunt: 2 })
-    ),
+    full: Player.at_table(sealed_with(desk, box, Seed { hunt: 1 })),
+    empty: Player.at_table(sealed_with(desk, experiment.lookalike_of(box), Seed { hunt: 2 })),
   }
 
   worlds.press("LLLoy")
