@@ -111,7 +111,7 @@ Indexes and arithmetic that aren't proved safe are checked at run time.
 | sigma, forecast, scoring, verdict | Significance and points |
 | seed, draws, desk, game, history | What a hunt is made from, its stages, the seal on the box, and the steps that can be taken back |
 | game_proofs | The part of `game` that exists only to be proved |
-| app, message, view, main | The interface's state, what it last said, its keys and the terminal |
+| app, message, keyboard, view, main | The interface's state, what it last said, its keys and the terminal |
 | layout, table_view, summary_view, plot_view, sheet, paint | The parts of the screen |
 | dialogs, briefing, notebook_view, report | What covers it |
 | seal.tests, table_model.tests, notebook_model.tests, report_model.tests, keeping.tests, undoing.tests, warning.tests, asking.tests, balance.tests | The tests that span modules: two worlds, the screens against the model, the notebook's keys, u, the warnings, the questions, and the robots |

@@ -5,8 +5,8 @@ import screen_io { ScreenIo }
 import terminal
 import extra/term_ui as ui
 import ./app { App }
-import ./dialogs
 import ./game { Game }
+import ./keyboard
 import ./seed { Seed }
 import ./view
 
@@ -22,18 +22,22 @@ claim never uses Game.act except [
   App.decide,
 ]
 
-claim never uses App.open_box except [dialogs.confirm_opening]
-claim never uses App.decide except [view.opened_keys]
+claim never uses App.open_box except [keyboard.opening_keys]
+claim never uses App.decide except [keyboard.opened_keys]
 
 // Nor is computing time spent in any other way.
-claim never uses App.buy_practice except [view.sealed_keys, dialogs.confirm_buying]
+claim never uses App.buy_practice except [keyboard.sealed_keys, keyboard.buying_keys]
 
 // Nor is a page deleted, or a step taken back.
-claim never uses App.delete_page except [dialogs.show_notebook]
-claim never uses App.undo except [view.undo_key, dialogs.show_notebook]
+claim never uses App.delete_page except [keyboard.notebook_keys]
+claim never uses App.undo except [keyboard.undo_key]
 
 // Nor is a hunt thrown away.
-claim never uses ui.quit except [dialogs.quit_key, dialogs.confirm_quitting, view.show_too_small]
+claim never uses ui.quit except [
+  keyboard.quit_key,
+  keyboard.quitting_keys,
+  keyboard.in_small_window,
+]
 
 // No hunt and its box are drawn from the same number, or the screen would give the box away.
 claim before Game.new(seed) { seed.box != u64(seed.hunt) }
