@@ -143,6 +143,7 @@ pub fn in_dialog(edit app: App) {
 }
 
 fn quitting_keys(edit app: App) {
+  proved require app.is_quitting
   claim before ui.quit() { last is_typed('y') returned true }
 
   if is_typed('y') { ui.quit() }
@@ -156,6 +157,7 @@ fn briefing_keys(edit app: App) {
 }
 
 fn notebook_keys(edit app: App) {
+  proved require app.dialog == :notebook
   claim follows(old app, app)
   claim before App.delete_page(_) { last is_typed('d') returned true }
 
@@ -168,6 +170,7 @@ fn notebook_keys(edit app: App) {
 }
 
 fn buying_keys(edit app: App) {
+  proved require app.dialog == :confirm_buying
   claim follows(old app, app)
   claim every App.buy_practice(done) returned _ { follows(done, app) }
   claim before App.buy_practice(_) {
@@ -185,6 +188,7 @@ fn buying_keys(edit app: App) {
 }
 
 fn opening_keys(edit app: App) {
+  proved require app.dialog == :confirm_opening
   claim follows(old app, app)
   claim every App.open_box(done) returned _ { follows(done, app) }
   claim before App.open_box(_) { last is_typed('y') returned true }
