@@ -35,7 +35,7 @@ These are the ones that neither SPEC.md nor README.md gives.
 - Significance is rounded to a tenth. Other than the fair σ, it's the Poisson likelihood ratio, and leaves out the forecast's ±.
 - If n collisions pass in the box, k pass of the test sample's background, and t is that background's size over 4,000, the fair σ is √(2n·ln(n(1+t)/(n+k)) + 2k·ln(k(1+t)/(t(n+k)))). It's negative when n·t < k, and a term whose count is zero is zero.
 - The question before opening gives the table's fair promise, the counted box its fair forecast and fair σ, and the report its fair background, promise and σ. Each says "untested" unless the limits are exactly those of a page with a test.
-- A thin figure's warning is "rests on N practice collisions". In the open box each has a line under its own forecast, which the plot gives up, and behind a dialog the lines below the table are left out if they have one. The notebook marks thin promises in both columns, even after the verdict, and then says what the mark means. The report has no warning, and nor has the earlier promise that m recalls.
+- A thin figure's warning is "rests on N practice collisions". In the open box each has a line under its own forecast, which the plot gives up, and behind a dialog the lines below the table are left out if they have one. The notebook marks thin promises in both columns, even after the verdict, and says what the mark means whenever it shows one. The report has no warning, and nor has the earlier promise that m recalls.
 
 **The notebook**
 - Each hunt starts with empty pages. s, or an m that buys data, saves the table on the lowest free page, unless it's already on one, which keeps its test, or none is free. The screen says which of these happened.
@@ -44,7 +44,7 @@ These are the ones that neither SPEC.md nor README.md gives.
 - From the opening on, nothing is saved or deleted. Until the decision, the notebook can't be loaded from and shows nothing from the box. Afterward each page also shows its true reach.
 
 **Undo, messages and questions**
-- u works at the table and in the notebook, and in no other dialog. It skips any key that changed nothing, such as an m that bought nothing, and says "Nothing to undo." when no step is left. Taking back a move or an x puts the cursor where it was for that key, and otherwise u moves neither the cursor nor the picked page.
+- u works at the table and in the notebook, which stays open, and in no other dialog. It skips any key that changed nothing, such as an m that bought nothing, and says "Nothing to undo." when no step is left. Taking back a move or an x puts the cursor where it was for that key, and otherwise u moves neither the cursor nor the picked page.
 - A message lasts until the next edit, s, m, u, opening or decision. d ends only what was said of saving or undoing. The notebook shows u's message and no other.
 - m asks only if it could buy, and gives the price. There y buys without saving the table. In any question, Esc or n says no, q asks to quit, and other keys but y do nothing.
 - q's question hides the table and any dialog, and the count of the box waits for it. Ctrl-C never asks. In a window that's too small, the game waits and takes no key but q, which quits at once.
